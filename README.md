@@ -1,0 +1,3 @@
+# frost
+
+A Stet package that grows feathery clusters from wandering particles.
