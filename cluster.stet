@@ -1,0 +1,84 @@
+// The cluster as a family tree. A particle is known by its position in the order of arrival.
+
+import ./grid { Cell, touches }
+
+// A seed has no parent, and arrived at time 0.
+pub data Particle { cell: Cell, kind: Size, parent: Size?, arrived: Int }
+
+pub type Cluster { pub readonly particles: List<Particle> = [], by_cell: Map<Cell, Size> = Map() }
+  // Every attached particle touches its recorded parent, which arrived earlier.
+  claim every id, particle in @particles {
+    if particle.parent is some(parent) {
+      parent < id
+        and touches(particle.cell, @particles[parent].cell)
+        and @particles[parent].arrived < particle.arrived
+    } else {
+      particle.arrived == 0
+    }
+  }
+
+  // No cell holds two.
+  claim every a in 0..@particles.size {
+    every b in 0..a { @particles[a].cell != @particles[b].cell }
+  }
+
+  claim every id, particle in @particles { @by_cell.get(particle.cell) == id }
+  claim every cell, id in @by_cell { id < @particles.size and @particles[id].cell == cell }
+
+internal fn Cluster.new() -> Cluster {
+  claim result.particles.is_empty()
+
+  Cluster {}
+}
+
+// Returns the id of the particle in this cell, if there is one.
+pub fn Cluster.at(self, cell: Cell) -> Size? {
+  claim if result is some(id) {
+    id < @particles.size and @particles[id].cell == cell
+  } else {
+    every particle in @particles { particle.cell != cell }
+  }
+
+  @by_cell.get(cell)
+}
+
+internal fn Cluster.add(edit self, particle: Particle) {
+  proved require @can_add(particle)
+  claim @particles == old @particles + [particle]
+
+  @by_cell[particle.cell] = @particles.size
+  @particles.push(particle)
+}
+
+internal spec fn Cluster.can_add(self, particle: Particle) -> Bool {
+  @at(particle.cell) is none
+    and if particle.parent is some(parent) {
+      parent < @particles.size
+        and touches(particle.cell, @particles[parent].cell)
+        and @particles[parent].arrived < particle.arrived
+    } else {
+      particle.arrived == 0
+    }
+}
+
+// For each particle, the ids of those that attached to it, earliest first.
+pub fn Cluster.children(self) -> List<List<Size>> {
+  var children = List.filled(@particles.size, List<Size>())
+  for id, particle in @particles {
+    if particle.parent is some(parent) { children[parent].push(id) }
+  }
+
+  children
+}
+
+// For each particle, the size of the branch that starts there: itself and all its descendants.
+pub fn Cluster.branch_sizes(self) -> List<Int> {
+  var sizes = List.filled(@particles.size, 1)
+
+  // Children come after their parents, so a branch is complete before it's added to its parent's.
+  for id, particle in reverse @particles {
+    if particle.parent is some(parent) { sizes[parent] += sizes[id] }
+  }
+
+  sizes
+}

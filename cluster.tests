@@ -1,0 +1,43 @@
+import ./grid { Side }
+
+fn seed(x: Int, y: Int) -> Particle {
+  Particle { cell: Cell { x, y }, kind: 0, parent: none, arrived: 0 }
+}
+
+// Starts with two seeds, and adds each bud whose cell is still free.
+fn budded(buds: [(u8, Side)]) -> Cluster {
+  var cluster = Cluster.new()
+  cluster.add(seed(0, 0))
+  cluster.add(seed(3, 0))
+  for turn, (pick, side) in buds {
+    parent = Int(pick) % cluster.particles.size
+    cell = cluster.particles[parent].cell.neighbor(side)
+    if cluster.at(cell) is none {
+      cluster.add(Particle { cell, kind: 0, parent, arrived: turn + 1 })
+    }
+  }
+
+  cluster
+}
+
+test "a small family has the expected children and branches" {
+  cluster = budded([(0, :right), (2, :up), (2, :down), (1, :right), (3, :up)])
+  expect cluster.children() == [[2], [5], [3, 4], [6], [], [], []]
+  expect cluster.branch_sizes() == [5, 2, 4, 2, 1, 1, 1]
+  expect cluster.at(Cell { x: 1, y: -2 }) == 6
+  expect cluster.at(Cell { x: 2, y: 0 }) is none
+}
+
+test "a branch counts every particle whose ancestry leads to it" (buds: List<(u8, Side)>) {
+  cluster = budded(buds)
+  var counts = List.filled(cluster.particles.size, 0)
+  for id in 0..cluster.particles.size {
+    var ancestor: Size? = id
+    while ancestor is some(next) {
+      counts[next] += 1
+      ancestor = cluster.particles[next].parent
+    }
+  }
+
+  expect cluster.branch_sizes() == counts
+}
