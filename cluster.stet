@@ -1,5 +1,6 @@
 // The cluster as a family tree. A particle is known by its position in the order of arrival.
 
+import ./dimension
 import ./grid { Cell, touches }
 
 // A seed has no parent, and arrived at time 0.
@@ -81,4 +82,10 @@ pub fn Cluster.branch_sizes(self) -> List<Int> {
   }
 
   sizes
+}
+
+// Estimates the fractal dimension of the whole cluster, seeds included: 1 for a line, 2 for a solid
+// patch and about 1.7 for classic frost. It's none for a cluster that is under 64 cells across.
+pub fn Cluster.fractal_dimension(self) -> F64? {
+  dimension.estimate(@particles.map(particle => particle.cell))
 }
