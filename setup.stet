@@ -1,0 +1,117 @@
+// What a user supplies to grow a cluster, and the checks on it.
+
+import ./grid { Bounds, Cell }
+
+// Bounds may reach this far from (0, 0), which keeps all arithmetic on cells exact.
+internal const max_coordinate = 1 << 30
+
+pub data Setup {
+  bounds: Bounds,  // A walker that steps outside is lost.
+  seeds: List<Seed>,
+  barriers: List<Cell> = [],  // Walkers can't enter these cells, and don't stick to them.
+  sources: List<Source> = [Source { place: :ring(5) }],
+  kinds: List<Kind> = [Kind {}],  // Everything else refers to a kind by its position here.
+}
+
+// A particle that is in the cluster from the start. If it's listed twice, it counts once.
+pub data Seed { cell: Cell, kind: Size = 0 }
+
+// Each release comes from one source, which is picked in proportion to the weights.
+pub data Source { place: Place, kind: Size = 0, weight: u32 = 1 }
+
+// `:points` releases at any one of its cells. `:ring` releases on a circle around the middle of the
+// seeds, which stays this many cells beyond the cluster's farthest particle.
+pub type Place = points(List<Cell>) | ring(u32)
+
+pub data Kind {
+  // For each kind, the chance of sticking to one of its particles, on each move made beside it.
+  sticks_to: List<F64> = [1.0],
+  drift: Drift = Drift {},
+  // A walker is lost after this many moves, so that a trapped one can't hold up the growth.
+  lifetime: Size = 1_000_000,
+}
+
+// How far a walker goes in an average step. A step follows the drift along x with a chance of |x|,
+// follows it along y with a chance of |y|, and otherwise goes any of the four ways.
+pub data Drift { x: F64 = 0.0, y: F64 = 0.0 }
+
+// Where a case holds a number, it's the kind that is at fault.
+pub type SetupError =
+  | bounds_too_large
+  | no_seeds
+  | no_sources
+  | no_release_points
+  | outside_bounds(Cell)
+  | seed_on_barrier(Cell)
+  | seeds_of_two_kinds(Cell)
+  | unknown_kind(Size)
+  | wrong_number_of_chances(Size)
+  | not_a_chance(Size)
+  | drift_too_strong(Size)
+
+SetupError is Shown {
+  fn text(self) -> Text {
+    match self {
+      :bounds_too_large => "the bounds reach more than {max_coordinate} cells from (0, 0)"
+      :no_seeds => "there are no seeds to stick to"
+      :no_sources => "there is no source with a weight above 0"
+      :no_release_points => "a source has no release points"
+      :outside_bounds(cell) => "({cell.x}, {cell.y}) is outside the bounds"
+      :seed_on_barrier(cell) => "the seed at ({cell.x}, {cell.y}) is on a barrier"
+      :seeds_of_two_kinds(cell) => "({cell.x}, {cell.y}) has seeds of two kinds"
+      :unknown_kind(kind) => "there is no kind {kind}"
+      :wrong_number_of_chances(kind) => "kind {kind} needs one sticking chance for each kind"
+      :not_a_chance(kind) => "kind {kind} has a sticking chance that isn't from 0 to 1"
+      :drift_too_strong(kind) => "kind {kind} needs a drift whose |x| + |y| is at most 1"
+    }
+  }
+}
+
+// Fails with the first thing that is wrong with the setup.
+internal fn Setup.check(self) fails SetupError {
+  for edge in [@bounds.left, @bounds.top, @bounds.right, @bounds.bottom] {
+    if not -max_coordinate <= edge <= max_coordinate { fail :bounds_too_large }
+  }
+
+  for id, kind in @kinds {
+    if kind.sticks_to.size != @kinds.size { fail :wrong_number_of_chances(id) }
+    if not kind.sticks_to.all(chance => 0.0 <= chance <= 1.0) { fail :not_a_chance(id) }
+    if not (kind.drift.x.abs() + kind.drift.y.abs() <= 1.0) { fail :drift_too_strong(id) }
+  }
+
+  // A wall just outside the bounds would look as if it kept walkers in, and wouldn't.
+  for cell in @barriers { @check_inside(cell) }
+  @check_seeds()
+  @check_sources()
+}
+
+fn Setup.check_seeds(self) fails SetupError {
+  if @seeds.is_empty() { fail :no_seeds }
+  barriers = Set.of(@barriers)
+  var kind_at = Map<Cell, Size>()
+  for Seed { cell, kind } in @seeds {
+    @check_inside(cell)
+    @check_kind(kind)
+    if barriers.has(cell) { fail :seed_on_barrier(cell) }
+    if kind_at.get_or_insert(cell, kind) != kind { fail :seeds_of_two_kinds(cell) }
+  }
+}
+
+fn Setup.check_sources(self) fails SetupError {
+  if @sources.all(source => source.weight == 0) { fail :no_sources }
+  for source in @sources {
+    @check_kind(source.kind)
+    if source.place is :points(cells) {
+      if cells.is_empty() { fail :no_release_points }
+      for cell in cells { @check_inside(cell) }
+    }
+  }
+}
+
+fn Setup.check_inside(self, cell: Cell) fails SetupError {
+  if not @bounds.has(cell) { fail :outside_bounds(cell) }
+}
+
+fn Setup.check_kind(self, kind: Size) fails SetupError {
+  if kind >= @kinds.size { fail :unknown_kind(kind) }
+}

@@ -1,0 +1,67 @@
+const origin = Cell { x: 0, y: 0 }
+const outside = Cell { x: 11, y: 0 }
+const nan = 0.0 / 0.0
+
+fn basic() -> Setup {
+  Setup { bounds: Bounds.square(10), seeds: [Seed { cell: origin }] }
+}
+
+fn with_kind(kind: Kind) -> Setup { Setup { ..basic(), kinds: [kind] } }
+fn with_source(source: Source) -> Setup { Setup { ..basic(), sources: [source] } }
+
+test "bounds and one seed are enough, up to the largest bounds" {
+  expect basic().check() succeeds
+  expect Setup { ..basic(), bounds: Bounds.square(1 << 30) }.check() succeeds
+  expect Setup { ..basic(), bounds: Bounds.square((1 << 30) + 1) }.check() fails :bounds_too_large
+}
+
+test "every cell has to be inside the bounds" {
+  setup = each(
+    Setup { ..basic(), seeds: [Seed { cell: outside }] },
+    Setup { ..basic(), barriers: [outside] },
+    with_source(Source { place: :points([origin, outside]) }),
+  )
+
+  expect setup.check() fails :outside_bounds(outside)
+}
+
+test "bounds that are inside out hold no seed" {
+  bounds = Bounds { left: 5, top: 5, right: -5, bottom: -5 }
+  expect Setup { ..basic(), bounds }.check() fails :outside_bounds(origin)
+}
+
+test "seeds have to exist, and can't disagree about a cell" {
+  expect Setup { ..basic(), seeds: [] }.check() fails :no_seeds
+  expect Setup { ..basic(), barriers: [origin] }.check() fails :seed_on_barrier(origin)
+  expect Setup { ..basic(), kinds: [] }.check() fails :unknown_kind(0)
+
+  kind = Kind { sticks_to: [1.0, 1.0] }
+  var setup = Setup { ..basic(), kinds: [kind, kind] }
+  setup.seeds.push(Seed { cell: origin })
+  expect setup.check() succeeds
+  setup.seeds.push(Seed { cell: origin, kind: 1 })
+  expect setup.check() fails :seeds_of_two_kinds(origin)
+}
+
+test "sources have to be able to release something" {
+  expect Setup { ..basic(), sources: [] }.check() fails :no_sources
+  expect with_source(Source { place: :ring(5), weight: 0 }).check() fails :no_sources
+  expect with_source(Source { place: :points([]) }).check() fails :no_release_points
+  expect with_source(Source { place: :ring(5), kind: 1 }).check() fails :unknown_kind(1)
+}
+
+test "a kind needs a real chance for each kind" {
+  expect with_kind(Kind { sticks_to: [each(0.0, 1.0)] }).check() succeeds
+  expect with_kind(Kind { sticks_to: [1.0, 1.0] }).check() fails :wrong_number_of_chances(0)
+  expect with_kind(Kind { sticks_to: [each(-0.1, 1.1, nan)] }).check() fails :not_a_chance(0)
+}
+
+test "drift can't be faster than a step" {
+  expect with_kind(Kind { drift: Drift { x: -0.3, y: 0.7 } }).check() succeeds
+  drift = each(Drift { x: -0.6, y: 0.6 }, Drift { y: nan }, Drift { x: F64.infinity() })
+  expect with_kind(Kind { drift }).check() fails :drift_too_strong(0)
+}
+
+test "an error says where the fault is" {
+  expect "{SetupError.outside_bounds(outside)}" == "(11, 0) is outside the bounds"
+}
