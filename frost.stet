@@ -4,9 +4,28 @@ pub module
 
 import ./cluster
 import ./grid
+import ./growth
+import ./setup
+import ./world
 
 pub type Cell = grid.Cell
 pub type Bounds = grid.Bounds
+
+pub type Setup = setup.Setup
+pub type Seed = setup.Seed
+pub type Source = setup.Source
+pub type Place = setup.Place
+pub type Kind = setup.Kind
+pub type Drift = setup.Drift
+pub type SetupError = setup.SetupError
+
+pub type Growth = growth.Growth
+pub type Walker = growth.Walker
+pub type Move = growth.Move
+pub type Outcome = world.Outcome
+pub type Loss = world.Loss
+pub type Losses = growth.Losses
+pub type Tally = growth.Tally
 
 pub type Cluster = cluster.Cluster
 pub type Particle = cluster.Particle

@@ -1,0 +1,156 @@
+// A growing cluster, with the walkers that are on their way to it.
+
+import ./cluster { Cluster, Particle }
+import ./grid { Cell, touches }
+import ./motion { Motion }
+import ./setup { Kind, Setup, SetupError }
+import ./world { Loss, Outcome, World }
+
+// The id counts the particles that were released before this one.
+pub type Walker {
+  pub readonly id: Int,
+  pub readonly cell: Cell,
+  pub readonly kind: Size,
+  pub readonly moves: Int = 0,
+}
+
+// What one walker did in its turn.
+pub data Move { walker: Int, from: Cell, outcome: Outcome }
+
+// Seeds aren't counted.
+pub data Tally { released: Int, attached: Int, lost: Int, walking: Int }
+
+// How many particles were lost, by cause.
+pub data Losses { escaped: Int = 0, blocked: Int = 0, buried: Int = 0, expired: Int = 0 }
+
+pub type Growth {
+  world: World,
+  kinds: List<Kind>,
+  motions: List<Motion>,  // There's one for each kind.
+  seed_count: Size,
+  released: Int = 0,
+  turn: Size = 0,  // The position of the walker that moves next.
+  pub readonly walkers: List<Walker> = [],
+  pub readonly losses: Losses = Losses {},
+  pub readonly time: Int = 0,  // The number of moves that have been made.
+}
+  // Released particles always equal those attached, lost and still walking.
+  claim @released == @world.cluster.particles.size - @seed_count + @losses.total() + @walkers.size
+
+  // The seeds come first, and every other particle has a parent.
+  claim @seed_count <= @world.cluster.particles.size
+  claim every id, particle in @world.cluster.particles {
+    (particle.parent is none) == (id < @seed_count) and particle.arrived <= @time
+  }
+
+  claim @time >= 0
+  claim every walker in @walkers { @world.is_open(walker.cell) }
+
+pub fn Growth.new(setup: Setup) -> Growth fails SetupError {
+  claim if succeeds {
+    result.tally() == Tally { released: 0, attached: 0, lost: 0, walking: 0 }
+  }
+
+  setup.check()
+  world = World.new(setup)
+  Growth {
+    seed_count: world.cluster.particles.size,
+    world,
+    kinds: setup.kinds,
+    motions: setup.kinds.map(kind => Motion.new(kind.drift)),
+  }
+}
+
+// The cluster as it stands.
+pub fn Growth.cluster(self) -> read Cluster { @world.cluster }
+
+pub fn Growth.tally(self) -> Tally {
+  claim result.released == result.attached + result.lost + result.walking
+
+  Tally {
+    released: @released,
+    attached: @world.cluster.particles.size - @seed_count,
+    lost: @losses.total(),
+    walking: @walkers.size,
+  }
+}
+
+// Starts a walker in this cell. If the cell isn't free, the particle is lost at once.
+pub fn Growth.release_at(edit self, cell: Cell, kind: Size = 0) {
+  require kind < @kinds.size
+  claim @released == old @released + 1
+  claim identical(@world, old @world)
+
+  if @world.is_free(cell) {
+    @walkers.push(Walker { id: @released, cell, kind })
+  } else {
+    @losses.count(:blocked)
+  }
+
+  @released += 1
+}
+
+// Moves the walker whose turn it is, as 64 random bits decide. Returns none if nothing is walking.
+pub fn Growth.advance(edit self, roll: u64) -> Move? {
+  claim (result is none) == (old @walkers).is_empty()
+  claim @released == old @released
+  claim if result is some(move) and move.outcome is :stepped(to) {
+    touches(move.from, to) and @world.is_free(to)
+  }
+
+  // The cluster only changes by gaining the walker that attached.
+  spec before = old @world.cluster.particles
+  claim if result is some(move) and move.outcome is :attached(parent) {
+    @world.cluster.particles.size == before.size + 1
+      and @world.cluster.particles[..before.size] == before
+      and @world.cluster.particles[before.size].cell == move.from
+      and @world.cluster.particles[before.size].parent == parent
+  } else {
+    @world.cluster.particles == before
+  }
+
+  if @walkers.is_empty() { return none }
+  if @turn >= @walkers.size { @turn = 0 }
+  Walker { id, cell, kind, moves } = @walkers[@turn]
+  outcome: Outcome = if moves >= @kinds[kind].lifetime {
+    :lost(:expired)
+  } else {
+    @world.next_move(cell, @kinds[kind], @motions[kind], roll)
+  }
+
+  @time += 1
+
+  // When a walker is removed, the last one takes its place, and so its turn.
+  match outcome {
+    :stepped(to) => {
+      @walkers[@turn].cell = to
+      @walkers[@turn].moves += 1
+      @turn += 1
+    }
+    :bumped => {
+      @walkers[@turn].moves += 1
+      @turn += 1
+    }
+    :attached(parent) => {
+      @world.add(Particle { cell, kind, parent, arrived: @time })
+      _ = @walkers.swap_remove(@turn)
+    }
+    :lost(loss) => {
+      @losses.count(loss)
+      _ = @walkers.swap_remove(@turn)
+    }
+  }
+
+  Move { walker: id, from: cell, outcome }
+}
+
+fn Losses.total(self) -> Int { @escaped + @blocked + @buried + @expired }
+
+fn Losses.count(edit self, loss: Loss) {
+  match loss {
+    :escaped => @escaped += 1
+    :blocked => @blocked += 1
+    :buried => @buried += 1
+    :expired => @expired += 1
+  }
+}
