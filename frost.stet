@@ -26,6 +26,7 @@ pub type Outcome = world.Outcome
 pub type Loss = world.Loss
 pub type Losses = growth.Losses
 pub type Tally = growth.Tally
+pub type Stalled = growth.Stalled
 
 pub type Cluster = cluster.Cluster
 pub type Particle = cluster.Particle

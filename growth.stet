@@ -4,6 +4,7 @@ import ./cluster { Cluster, Particle }
 import ./grid { Cell, touches }
 import ./motion { Motion }
 import ./setup { Kind, Setup, SetupError }
+import ./sources { Sources }
 import ./world { Loss, Outcome, World }
 
 // The id counts the particles that were released before this one.
@@ -23,8 +24,18 @@ pub data Tally { released: Int, attached: Int, lost: Int, walking: Int }
 // How many particles were lost, by cause.
 pub data Losses { escaped: Int = 0, blocked: Int = 0, buried: Int = 0, expired: Int = 0 }
 
+// Nothing attached for this many moves and releases in a row.
+pub data Stalled { patience: Size }
+
+Stalled is Shown {
+  fn text(self) -> Text {
+    "nothing attached within a patience of {@patience} moves and releases"
+  }
+}
+
 pub type Growth {
   world: World,
+  sources: Sources,
   kinds: List<Kind>,
   motions: List<Motion>,  // There's one for each kind.
   seed_count: Size,
@@ -56,6 +67,7 @@ pub fn Growth.new(setup: Setup) -> Growth fails SetupError {
   Growth {
     seed_count: world.cluster.particles.size,
     world,
+    sources: Sources.new(setup.sources, setup.seeds),
     kinds: setup.kinds,
     motions: setup.kinds.map(kind => Motion.new(kind.drift)),
   }
@@ -73,6 +85,58 @@ pub fn Growth.tally(self) -> Tally {
     lost: @losses.total(),
     walking: @walkers.size,
   }
+}
+
+// Releases and moves walkers until `count` more have attached. Each call of `roll` has to return 64
+// random bits. `crowd` walkers are kept going at once, and any that are left carry on next time.
+//
+// It gives up after `patience` moves and releases in a row that attach nothing, as happens once the
+// cluster has covered its sources. What has grown by then is kept.
+pub fn Growth.grow(
+  edit self,
+  count: Size,
+  roll: fn() -> u64,
+  crowd: Size = 1,
+  patience: Size = 10_000_000,
+) fails Stalled {
+  require crowd >= 1
+  spec goal = old @world.cluster.particles.size + count
+  claim if succeeds {
+    @world.cluster.particles.size == goal
+  } else {
+    @world.cluster.particles.size < goal
+  }
+
+  claim terminates
+
+  for done in 0..count {
+    invariant @world.cluster.particles.size == old @world.cluster.particles.size + done
+
+    if not @attach_one(roll, crowd, patience) { fail Stalled { patience } }
+  }
+}
+
+fn Growth.attach_one(edit self, roll: fn() -> u64, crowd: Size, patience: Size) -> Bool {
+  claim @world.cluster.particles.size == old @world.cluster.particles.size + Int(result)
+
+  for _ in 0..patience {
+    if @walkers.size < crowd {
+      @release(roll())
+    } else if @advance(roll()) is some(move) and move.outcome is :attached(_) {
+      return true
+    }
+  }
+
+  false
+}
+
+// Starts a walker from one of the sources, as 64 random bits decide.
+pub fn Growth.release(edit self, roll: u64) {
+  claim @released == old @released + 1
+  claim identical(@world, old @world)
+
+  (cell, kind) = @sources.pick(roll)
+  @release_at(cell, kind)
 }
 
 // Starts a walker in this cell. If the cell isn't free, the particle is lost at once.
@@ -133,6 +197,7 @@ pub fn Growth.advance(edit self, roll: u64) -> Move? {
     }
     :attached(parent) => {
       @world.add(Particle { cell, kind, parent, arrived: @time })
+      @sources.widen_rings(cell)
       _ = @walkers.swap_remove(@turn)
     }
     :lost(loss) => {

@@ -1,0 +1,29 @@
+fn cell(x: Int, y: Int) -> Cell { Cell { x, y } }
+
+// A roll that is so many eighths of the way through the sources, and through a source's cells.
+fn eighths(source: Int, spot: Int) -> u64 { (u64(source) << 61) | (u64(spot) << 29) }
+
+test "sources are picked by weight, and their points evenly" {
+  list = [
+    Source { place: :points([cell(1, 1), cell(2, 2)]), weight: 3 },
+    Source { place: :points([cell(8, 8)]), kind: 2, weight: 0 },
+    Source { place: :points([cell(9, 9)]), kind: 1 },
+  ]
+
+  sources = Sources.new(list, [Seed { cell: cell(0, 0) }])
+  expect sources.pick(eighths(0, 3)) == (cell(1, 1), 0)
+  expect sources.pick(eighths(5, 4)) == (cell(2, 2), 0)
+  expect sources.pick(eighths(6, 0)) == (cell(9, 9), 1)
+  expect sources.pick(0xffff_ffff_ffff_ffff) == (cell(9, 9), 1)
+}
+
+test "a ring surrounds the middle of the seeds, and widens as the cluster does" {
+  seeds = [Seed { cell: cell(10, -20) }, Seed { cell: cell(16, -12) }]
+  var sources = Sources.new([Source { place: :ring(2) }], seeds)
+  expect [0, 1, 2, 4, 6].map(spot => sources.pick(eighths(0, spot)).0)
+    == [cell(20, -16), cell(18, -11), cell(13, -9), cell(6, -16), cell(13, -23)]
+
+  sources.widen_rings(cell(13, -6))
+  sources.widen_rings(cell(13, -15))
+  expect sources.pick(0).0 == cell(25, -16)
+}

@@ -1,0 +1,65 @@
+// Grows whole clusters, using only what a program that imports the package can see.
+
+import frost { Bounds, Cell, Drift, Growth, Kind, Seed, Setup, Source, Stalled }
+import random
+
+const origin = Cell { x: 0, y: 0 }
+
+fn one_seed(radius: Size) -> Setup {
+  Setup { bounds: Bounds.square(radius), seeds: [Seed { cell: origin }] }
+}
+
+fn grown(setup: Setup, count: Size, seed: Int, crowd: Size = 1) -> Growth {
+  var growth = Growth.new(setup), rng = random.new(seed)
+  growth.grow(count, () => rng.next(), crowd)
+  growth
+}
+
+test "grow attaches as many as it's asked to, and leaves the rest of the crowd walking" {
+  crowd: Size = each(1, 8)
+  growth = grown(one_seed(30), 40, 1, crowd)
+  tally = growth.tally()
+  expect tally.attached == 40 and tally.walking == crowd - 1
+  expect tally.released == 40 + tally.lost + crowd - 1
+  expect growth.cluster().branch_sizes()[0] == 41
+}
+
+test "the same numbers grow the same cluster, in one call or in several" {
+  var growth = Growth.new(one_seed(30)), rng = random.new(1)
+  for count in [0, 1, 25, 14] { growth.grow(count, () => rng.next(), crowd: 3) }
+  expect growth.cluster().particles == grown(one_seed(30), 40, 1, 3).cluster().particles
+  expect growth.cluster().particles != grown(one_seed(30), 40, 2, 3).cluster().particles
+}
+
+test "growth stalls once the cluster covers its source, and keeps what it has" {
+  setup = Setup {
+    ..one_seed(10),
+    sources: [Source { place: :points([Cell { x: 0, y: -4 }]) }],
+    kinds: [Kind { drift: Drift { y: 1.0 } }],
+  }
+
+  var growth = Growth.new(setup)
+  expect growth.grow(9, () => 0, patience: 50) fails Stalled { patience: 50 }
+  expect growth.tally().attached == 4 and growth.losses.blocked == 50
+}
+
+test "growth stalls if nothing can stick" {
+  var growth = Growth.new(Setup { ..one_seed(10), kinds: [Kind { sticks_to: [0.0] }] })
+  var rng = random.new(1)
+  expect growth.grow(1, () => rng.next(), patience: 5000) fails Stalled { .. }
+  expect growth.cluster().particles.size == 1
+}
+
+test "kinds that only stick to their own grow separate trees" {
+  setup = Setup {
+    bounds: Bounds.square(30),
+    seeds: [Seed { cell: Cell { x: -3, y: 0 } }, Seed { cell: Cell { x: 3, y: 0 }, kind: 1 }],
+    sources: [Source { place: :ring(3) }, Source { place: :ring(3), kind: 1 }],
+    kinds: [Kind { sticks_to: [1.0, 0.0] }, Kind { sticks_to: [0.0, 0.5] }],
+  }
+
+  growth = grown(setup, 80, 1, 4)
+  particles = growth.cluster().particles
+  expect particles.all(p => p.parent is none or particles[p.parent else 0].kind == p.kind)
+  expect particles.count(p => p.kind == 0) > 10 and particles.count(p => p.kind == 1) > 10
+}
