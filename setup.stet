@@ -35,6 +35,12 @@ pub data Kind {
 // follows it along y with a chance of |y|, and otherwise goes any of the four ways.
 pub data Drift { x: F64 = 0.0, y: F64 = 0.0 }
 
+// The chance that one step goes this way, where one of dx and dy is 0 and the other is 1 or -1.
+internal fn Drift.step_chance(self, dx: Int, dy: Int) -> F64 {
+  aimless = 1.0 - (@x.abs() + @y.abs())
+  aimless / 4.0 + max(@x * F64(dx) + @y * F64(dy), 0.0)
+}
+
 // Where a case holds a number, it's the kind that is at fault.
 pub type SetupError =
   | bounds_too_large
