@@ -34,6 +34,11 @@ pub fn Bounds.has(self, cell: Cell) -> Bool {
   @left <= cell.x <= @right and @top <= cell.y <= @bottom
 }
 
+// The radius of the largest square around the cell that fits inside the bounds.
+internal fn Bounds.margin(self, cell: Cell) -> Int {
+  min(min(cell.x - @left, @right - cell.x), min(cell.y - @top, @bottom - cell.y))
+}
+
 // The cells of a straight line, including both ends. Each one shares a side or a corner with the
 // next, so a walker can't cross a barrier that is made of them.
 pub fn line(from: Cell, to: Cell) -> List<Cell> {

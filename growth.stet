@@ -1,10 +1,11 @@
 // A growing cluster, with the walkers that are on their way to it.
 
 import ./cluster { Cluster, Particle }
-import ./grid { Cell, touches }
+import ./grid { Cell, distance, touches }
 import ./motion { Motion }
 import ./setup { Kind, Setup, SetupError }
 import ./sources { Sources }
+import ./space { Level }
 import ./world { Loss, Outcome, World }
 
 // The id counts the particles that were released before this one.
@@ -13,6 +14,7 @@ pub type Walker {
   pub readonly cell: Cell,
   pub readonly kind: Size,
   pub readonly moves: Int = 0,
+  level: Level = 0,
 }
 
 // What one walker did in its turn.
@@ -63,13 +65,14 @@ pub fn Growth.new(setup: Setup) -> Growth fails SetupError {
   }
 
   setup.check()
-  world = World.new(setup)
+  highest = world.highest_level(setup)
+  start = World.new(setup)
   Growth {
-    seed_count: world.cluster.particles.size,
-    world,
+    seed_count: start.cluster.particles.size,
+    world: start,
     sources: Sources.new(setup.sources, setup.seeds),
     kinds: setup.kinds,
-    motions: setup.kinds.map(kind => Motion.new(kind.drift)),
+    motions: setup.kinds.map(kind => Motion.new(kind.drift, highest)),
   }
 }
 
@@ -162,6 +165,11 @@ pub fn Growth.advance(edit self, roll: u64) -> Move? {
     touches(move.from, to) and @world.is_free(to)
   }
 
+  // A long jump never passes through the cluster or a barrier, whatever path it stands for.
+  claim if result is some(move) and move.outcome is :jumped(to) {
+    @world.is_empty_around(move.from, distance(move.from, to))
+  }
+
   // The cluster only changes by gaining the walker that attached.
   spec before = old @world.cluster.particles
   claim if result is some(move) and move.outcome is :attached(parent) {
@@ -175,18 +183,18 @@ pub fn Growth.advance(edit self, roll: u64) -> Move? {
 
   if @walkers.is_empty() { return none }
   if @turn >= @walkers.size { @turn = 0 }
-  Walker { id, cell, kind, moves } = @walkers[@turn]
+  Walker { id, cell, kind, moves, .. } = @walkers[@turn]
   outcome: Outcome = if moves >= @kinds[kind].lifetime {
     :lost(:expired)
   } else {
-    @world.next_move(cell, @kinds[kind], @motions[kind], roll)
+    @world.next_move(cell, edit @walkers[@turn].level, @kinds[kind], @motions[kind], roll)
   }
 
   @time += 1
 
   // When a walker is removed, the last one takes its place, and so its turn.
   match outcome {
-    :stepped(to) => {
+    :stepped(to) | :jumped(to) => {
       @walkers[@turn].cell = to
       @walkers[@turn].moves += 1
       @turn += 1

@@ -11,6 +11,7 @@ pub data Setup {
   barriers: List<Cell> = [],  // Walkers can't enter these cells, and don't stick to them.
   sources: List<Source> = [Source { place: :ring(5) }],
   kinds: List<Kind> = [Kind {}],  // Everything else refers to a kind by its position here.
+  long_jumps: Bool = true,        // Without them, walkers take single steps, which is far slower.
 }
 
 // A particle that is in the cluster from the start. If it's listed twice, it counts once.

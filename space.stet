@@ -11,6 +11,13 @@ internal const top_level = 30
 // A level stands for a distance of 2^level cells.
 internal type Level = Int where 0 <= it <= top_level
 
+// The highest level whose distance is at most `radius`, or 0 if there is none.
+internal fn level_within(radius: Int) -> Level {
+  claim result == 0 or (1 << result) <= radius
+
+  if radius < 2 { 0 } else { min(radius.bit_width() - 1, top_level) }
+}
+
 // The blocks of a layer form a coarser grid, so they're named by Cells too.
 type Layer { occupied: Set<Cell> = Set(), marked: Set<Cell> = Set() }
   claim every block in @occupied {

@@ -1,14 +1,16 @@
 // Everything that stands still, and the rules for what it does to a walker.
 
 import ./cluster { Cluster, Particle }
-import ./grid { Bounds, Cell, Side, touches }
+import ./grid { Bounds, Cell, Side, distance, touches }
 import ./motion { Motion }
 import ./odds
 import ./setup { Kind, Setup }
+import ./space { Level, Space }
 
 // What happens to a walker in one move.
 pub type Outcome =
   | stepped(Cell)
+  | jumped(Cell)
   | bumped          // It tried to step into a barrier or the cluster, and stayed where it was.
   | attached(Size)  // It stuck where it was, to the particle with this id.
   | lost(Loss)
@@ -23,9 +25,20 @@ internal type World {
   pub readonly bounds: Bounds,
   pub readonly barriers: Set<Cell>,
   pub readonly cluster: Cluster,
+  space: Space,
 }
   // No particle sits on a barrier or outside the bounds.
   claim every particle in @cluster.particles { @is_open(particle.cell) }
+
+  // The map of empty space misses nothing.
+  claim every particle in @cluster.particles { @space.is_solid(particle.cell) }
+  claim every barrier in @barriers { @space.is_solid(barrier) }
+
+// The level of the longest jump that the setup has any use for.
+internal fn highest_level(setup: Setup) -> Level {
+  Bounds { left, top, right, bottom } = setup.bounds
+  if setup.long_jumps { space.level_within(min(right - left, bottom - top) / 2) } else { 0 }
+}
 
 // The setup has to have passed its check.
 internal fn World.new(setup: Setup) -> World {
@@ -33,10 +46,13 @@ internal fn World.new(setup: Setup) -> World {
   claim every cell in setup.barriers { result.barriers.has(cell) }
   claim every particle in result.cluster.particles { particle.parent is none }
 
+  var map = Space.new(highest_level(setup))
+  for cell in setup.barriers { map.fill(cell) }
   var world = World {
     bounds: setup.bounds,
     barriers: Set.of(setup.barriers),
     cluster: Cluster.new(),
+    space: map,
   }
 
   for seed in setup.seeds {
@@ -63,24 +79,52 @@ internal fn World.add(edit self, particle: Particle) {
   claim @bounds == old @bounds and identical(@barriers, old @barriers)
 
   @cluster.add(particle)
+  @space.fill(particle.cell)
+}
+
+// Whether the square around the cell is inside the bounds, and holds no particle and no barrier.
+internal spec fn World.is_empty_around(self, cell: Cell, radius: Int) -> Bool {
+  @bounds.margin(cell) >= radius
+    and (every particle in @cluster.particles { distance(cell, particle.cell) > radius })
+    and every barrier in @barriers { distance(cell, barrier) > radius }
 }
 
 // Decides the next move of a walker in this cell. The roll's high half steers the walker, and its
-// low half decides whether it sticks.
-internal fn World.next_move(self, cell: Cell, kind: Kind, motion: Motion, roll: u64) -> Outcome {
+// low half decides whether it sticks. `level` remembers how much room the walker had last time,
+// which only speeds up the search.
+internal fn World.next_move(
+  self,
+  cell: Cell,
+  edit level: Level,
+  kind: Kind,
+  motion: Motion,
+  roll: u64,
+) -> Outcome {
   claim match result {
     :stepped(to) => touches(cell, to) and @is_free(to)
+    :jumped(to) => @is_empty_around(cell, distance(cell, to)) and @is_free(to)
     :attached(parent) => @cluster.at(cell) is none
       and parent < @cluster.particles.size
       and touches(cell, @cluster.particles[parent].cell)
     else => true
   }
 
-  if @cluster.at(cell) is not none { return :lost(:buried) }
-  if @find_parent(cell, kind, u32.wrap(roll)) is some(parent) { return :attached(parent) }
+  steering = u32(roll >> 32)
+  limit = min(motion.highest_level(), space.level_within(@bounds.margin(cell)))
+  clearance = @space.clearance(cell, limit, level)
+  level = clearance else 0
+  if level > 0 { return :jumped(motion.jump(cell, level, steering)) }
 
-  to = cell.neighbor(motion.step(u32(roll >> 32)))
-  if not @bounds.has(to) { :lost(:escaped) } else if @is_free(to) { :stepped(to) } else { :bumped }
+  // The map saves looking at the cells themselves, unless something solid is right here.
+  is_crowded = clearance is none
+  if is_crowded {
+    if @cluster.at(cell) is not none { return :lost(:buried) }
+    if @find_parent(cell, kind, u32.wrap(roll)) is some(parent) { return :attached(parent) }
+  }
+
+  to = cell.neighbor(motion.step(steering))
+  if not @bounds.has(to) { return :lost(:escaped) }
+  if is_crowded and not @is_free(to) { :bumped } else { :stepped(to) }
 }
 
 // Gives each particle beside the cell its own chance to catch the walker, and returns the first

@@ -16,7 +16,9 @@ fn small_world() -> World {
 }
 
 fn move_right(from: Cell, sticks_to: List<F64>, roll: u64) -> Outcome {
-  small_world().next_move(from, Kind { sticks_to }, Motion.new(Drift { x: 1.0 }), roll)
+  var level: Level = 0
+  small_world()
+    .next_move(from, edit level, Kind { sticks_to }, Motion.new(Drift { x: 1.0 }, 0), roll)
 }
 
 test "a seed that is listed twice counts once" {

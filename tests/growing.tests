@@ -63,3 +63,37 @@ test "kinds that only stick to their own grow separate trees" {
   expect particles.all(p => p.parent is none or particles[p.parent else 0].kind == p.kind)
   expect particles.count(p => p.kind == 0) > 10 and particles.count(p => p.kind == 1) > 10
 }
+
+test "a walker far from everything crosses the largest bounds in a few long jumps" {
+  var growth = Growth.new(one_seed(1 << 30)), rng = random.new(1)
+  growth.release_at(Cell { x: 1 << 29, y: 0 })
+  expect growth.advance(rng.next()) is some(move)
+    and move.outcome is :jumped(to)
+    and max((to.x - (1 << 29)).abs(), to.y.abs()) == 1 << 28
+
+  while growth.advance(rng.next()) is not none {}
+  expect growth.time < 1000
+}
+
+test "without long jumps, a walker only steps" {
+  var growth = Growth.new(Setup { ..one_seed(100), long_jumps: false }), rng = random.new(1)
+  growth.release_at(Cell { x: 50, y: 50 })
+  for _ in 0..40 {
+    expect growth.advance(rng.next())?.outcome is some(:stepped(_))
+  }
+}
+
+test "nothing gets through a closed barrier, even a thin and slanted one" {
+  corners = [
+    Cell { x: -40, y: 0 },
+    Cell { x: 0, y: -25 },
+    Cell { x: 40, y: 0 },
+    Cell { x: 0, y: 40 },
+  ]
+  barriers = [0, 1, 2, 3].flat_map(i => frost.line(corners[i], corners[(i + 1) % 4]))
+  var growth =
+    Growth.new(Setup { ..one_seed(300), barriers, sources: [Source { place: :ring(60) }] })
+  var rng = random.new(1)
+  expect growth.grow(1, () => rng.next(), patience: 200_000) fails Stalled { .. }
+  expect growth.losses.escaped > 100
+}
