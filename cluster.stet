@@ -84,8 +84,25 @@ pub fn Cluster.branch_sizes(self) -> List<Int> {
   sizes
 }
 
-// Estimates the fractal dimension of the whole cluster, seeds included: 1 for a line, 2 for a solid
-// patch and about 1.7 for classic frost. It's none for a cluster that is under 64 cells across.
+// For each particle, the id of the seed that it descends from. A seed's is its own.
+pub fn Cluster.roots(self) -> List<Size> {
+  var roots = List<Size>()
+  for id, particle in @particles {
+    roots.push(if particle.parent is some(parent) { roots[parent] } else { id })
+  }
+
+  roots
+}
+
+// Estimates the fractal dimension of the largest tree, from how its radius grew with its size: 1
+// for a needle, 2 for a solid patch and about 1.7 for classic frost. It's none if that tree has
+// fewer than 128 particles, or didn't spread as it grew.
 pub fn Cluster.fractal_dimension(self) -> F64? {
-  dimension.estimate(@particles.map(particle => particle.cell))
+  largest = try @branch_sizes().find_max_by(size => size)
+  var cells = List<Cell>()
+  for id, root in @roots() {
+    if root == largest { cells.push(@particles[id].cell) }
+  }
+
+  dimension.estimate(cells)
 }

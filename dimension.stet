@@ -1,62 +1,45 @@
-// Estimates the fractal dimension of a set of cells.
+// Estimates the fractal dimension of a shape from how it spread as it grew.
+//
+// Counting boxes would need no history, but on a grid it reads 1.5 to 1.65 for frost whose
+// dimension is 1.7, even with a million particles.
 
 import ./grid { Cell }
 
-// Below this, the shape of the grid's own cells outweighs the shape of the set.
-const smallest_box = 4
+// In a smaller shape than this, the grid's own pattern outweighs the shape's.
+const first_sample = 16
 
-// A box has to fit across the set this many times, or the set's outline outweighs its inside.
-const fewest_boxes_across = 8
+// The samples have to span a few doublings to show a trend.
+const fewest_cells = 8 * first_sample
 
-// Returns the exponent D for which the number of cells that share a box with a typical cell grows
-// as (the box's side)^D. That's the correlation dimension. It's none if the set is too small to be
-// measured with two sizes of box.
+// Returns the exponent D for which the number of cells grew as (their radius of gyration)^D. The
+// cells have to be distinct, and in order of arrival. It's none if there are too few, or if the
+// shape didn't spread.
 internal fn estimate(cells: [Cell]) -> F64? {
-  left = try cells.map(cell => cell.x).min()
-  top = try cells.map(cell => cell.y).min()
-  var counts = Map<Cell, Int>(), span = 0
-  for cell in cells {
-    from_corner = Cell { x: cell.x - left, y: cell.y - top }
-    counts.increment(from_corner)
-    span = max(span, max(from_corner.x, from_corner.y) + 1)
+  if cells.size < fewest_cells { return none }
+
+  var sum_x = 0.0, sum_y = 0.0, sum_squares = 0.0
+  var samples = List<(F64, F64)>(), next_sample = first_sample
+  for i, cell in cells {
+    // Measuring from the first cell keeps the sums precise, however far that is from (0, 0).
+    x = F64(cell.x - cells[0].x)
+    y = F64(cell.y - cells[0].y)
+    sum_x += x
+    sum_y += y
+    sum_squares += x * x + y * y
+    if i + 1 == next_sample {
+      count = F64(i + 1)
+      radius = (sum_squares / count - (sum_x / count).powi(2) - (sum_y / count).powi(2)).sqrt()
+      samples.push((count.ln(), radius.ln()))
+      next_sample += next_sample / 8
+    }
   }
 
-  // The boxes double each time, so these are evenly spaced on a log-log plot.
-  var log_pairs = List<F64>(), side = 1
-  while side <= span / fewest_boxes_across {
-    if side >= smallest_box { log_pairs.push(pairs_sharing_a_box(counts).log2()) }
-    counts = in_doubled_boxes(counts)
-    side *= 2
-  }
-
-  slope(log_pairs)
+  spread = slope(samples)
+  if spread > 0.0 { 1.0 / spread } else { none }
 }
 
-fn pairs_sharing_a_box(counts: Map<Cell, Int>) -> F64 {
-  var pairs = 0.0
-  for _, count in counts { pairs += F64(count) * F64(count) }
-  pairs
-}
-
-fn in_doubled_boxes(counts: Map<Cell, Int>) -> Map<Cell, Int> {
-  var merged = Map<Cell, Int>()
-  for box, count in counts {
-    merged.get_or_insert(Cell { x: box.x / 2, y: box.y / 2 }, 0) += count
-  }
-
-  merged
-}
-
-// The slope of the least-squares line through values that are one unit apart.
-fn slope(values: [F64]) -> F64? {
-  if values.size < 2 { return none }
-  middle = F64(values.size - 1) / 2.0
-  var covariance = 0.0, variance = 0.0
-  for i, value in values {
-    offset = F64(i) - middle
-    covariance += offset * value
-    variance += offset * offset
-  }
-
-  covariance / variance
+// The slope of the least-squares line through these points.
+fn slope(points: [(F64, F64)]) -> F64 {
+  mean_x = points.sum(((x, _)) => x) / F64(points.size)
+  points.sum(((x, y)) => (x - mean_x) * y) / points.sum(((x, _)) => (x - mean_x).powi(2))
 }

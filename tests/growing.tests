@@ -97,3 +97,14 @@ test "nothing gets through a closed barrier, even a thin and slanted one" {
   expect growth.grow(1, () => rng.next(), patience: 200_000) fails Stalled { .. }
   expect growth.losses.escaped > 100
 }
+
+// One cluster of this size is off by about 0.08, so the mean of 12 is off by about 0.02.
+test "classic frost has a dimension near 1.71" {
+  set_time_limit(120s)
+  var total = 0.0
+  for seed in 0..12 {
+    total += grown(one_seed(1000), 2000, seed).cluster().fractal_dimension() else panic("too small")
+  }
+
+  expect (total / 12.0).is_near(1.71, 0.06)
+}
