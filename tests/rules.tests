@@ -1,0 +1,99 @@
+// Watches every move in generated scenes, and checks the rules against a record of its own.
+
+import frost { Bounds, Cell, Drift, Growth, Kind, Particle, Seed, Setup, Source }
+import random
+
+type Coordinate = Int where -24 <= it <= 24
+type Quarters = Int where 0 <= it <= 4
+type Lean = Int where -5 <= it <= 5
+type Crowd = Int where 1 <= it <= 12
+type Walls = List<(Spot, Spot)> where it.size <= 3
+
+data Spot { x: Coordinate, y: Coordinate }
+data Habits { sticking: (Quarters, Quarters), lean: (Lean, Lean) }
+data Scene { seeds: (Spot, Spot), walls: Walls, spout: Spot, habits: (Habits, Habits) }
+
+fn Spot.cell(self) -> Cell { Cell { x: @x, y: @y } }
+
+fn Habits.kind(self) -> Kind {
+  Kind {
+    sticks_to: [F64(@sticking.0) / 4.0, F64(@sticking.1) / 4.0],
+    drift: Drift { x: F64(@lean.0) / 10.0, y: F64(@lean.1) / 10.0 },
+    lifetime: 200,
+  }
+}
+
+fn Scene.setup(self) -> Setup {
+  var seeds: List<Seed> = [Seed { cell: @seeds.0.cell() }]
+  if @seeds.1 != @seeds.0 { seeds.push(Seed { cell: @seeds.1.cell(), kind: 1 }) }
+  walls = @walls.flat_map(((from, to)) => frost.line(from.cell(), to.cell()))
+  Setup {
+    bounds: Bounds.square(24),
+    seeds,
+    barriers: walls.filter(cell => seeds.all(seed => seed.cell != cell)),
+    sources: [Source { place: :ring(2) }, Source { place: :points([@spout.cell()]), kind: 1 }],
+    kinds: [@habits.0.kind(), @habits.1.kind()],
+  }
+}
+
+fn blocks_apart(a: Cell, b: Cell) -> Int { (a.x - b.x).abs() + (a.y - b.y).abs() }
+fn squares_apart(a: Cell, b: Cell) -> Int { max((a.x - b.x).abs(), (a.y - b.y).abs()) }
+
+test "every move keeps the rules" (scene: Scene, crowd: Crowd, seed: u32) {
+  setup = scene.setup()
+  var growth = Growth.new(setup), rng = random.new(seed)
+  var particles =
+    setup.seeds.map(s => Particle { cell: s.cell, kind: s.kind, parent: none, arrived: 0 })
+  var solid = setup.barriers + setup.seeds.map(s => s.cell)
+  var walking = Map<Int, (Cell, Size)>(), released = 0, lost = 0, time = 0
+  for _ in 0..1000 {
+    if walking.size < crowd {
+      // Some rolls are the extremes, which a fair generator would never give.
+      growth.release(rng.choice([0, 0xffff_ffff_ffff_ffff, rng.next(), rng.next()]) else 0)
+      if growth.walkers.first_where(walker => walker.id == released) is some(walker) {
+        expect not solid.has(walker.cell)
+        walking[released] = (walker.cell, walker.kind)
+      } else {
+        lost += 1
+      }
+
+      released += 1
+    } else {
+      roll = if rng.chance(0.9) { rng.next() } else if rng.chance(0.5) { 0 } else { ~u64(0) }
+      move = growth.advance(roll) else panic("something is walking")
+      (from, kind) = walking[move.walker]
+      time += 1
+      expect move.from == from
+      match move.outcome {
+        :stepped(to) => {
+          expect blocks_apart(from, to) == 1 and not solid.has(to) and setup.bounds.has(to)
+          walking[move.walker] = (to, kind)
+        }
+        :jumped(to) => {
+          expect solid.all(cell => squares_apart(from, cell) > squares_apart(from, to))
+          expect setup.bounds.has(to)
+          walking[move.walker] = (to, kind)
+        }
+        :bumped => expect solid.any(cell => blocks_apart(from, cell) == 1)
+        :attached(parent) => {
+          expect blocks_apart(from, particles[parent].cell) == 1 and not solid.has(from)
+          expect setup.kinds[kind].sticks_to[particles[parent].kind] > 0.0
+          particles.push(Particle { cell: from, kind, parent, arrived: time })
+          solid.push(from)
+          walking.swap_remove(move.walker)
+        }
+        :lost(loss) => {
+          expect loss != :buried or solid.has(from)
+          expect loss != :escaped or squares_apart(from, Cell { x: 0, y: 0 }) == 24
+          lost += 1
+          walking.swap_remove(move.walker)
+        }
+      }
+    }
+
+    attached = particles.size - setup.seeds.size
+    expect growth.tally() == frost.Tally { released, attached, lost, walking: walking.size }
+  }
+
+  expect growth.cluster().particles == particles
+}
