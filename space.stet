@@ -4,6 +4,7 @@
 // solid cell along with the eight blocks around it. So everything within 2^k of a cell in an
 // unmarked block is empty. Only marked blocks are stored, so empty space takes no memory.
 
+import ./cell_set { CellSet }
 import ./grid { Cell, distance }
 
 internal const top_level = 30
@@ -19,10 +20,10 @@ internal fn level_within(radius: Int) -> Level {
 }
 
 // The blocks of a layer form a coarser grid, so they're named by Cells too.
-type Layer { occupied: Set<Cell> = Set(), marked: Set<Cell> = Set() }
-  claim every block in @occupied {
+type Layer { occupied: CellSet = CellSet.new(), marked: CellSet = CellSet.new() }
+  claim every block: Cell {
     every other: Cell {
-      if distance(block, other) <= 1 { @marked.has(other) }
+      if @occupied.has(block) and distance(block, other) <= 1 { @marked.has(other) }
     }
   }
 
@@ -50,7 +51,9 @@ internal fn Space.fill(edit self, cell: Cell) {
 
 fn Layer.occupy(edit self, block: Cell) {
   claim @occupied.has(block)
-  claim every other in old @occupied { @occupied.has(other) }
+  claim every other: Cell {
+    if (old @occupied).has(other) { @occupied.has(other) }
+  }
 
   if @occupied.has(block) { return }
   for x in block.x - 1..block.x + 2 {
