@@ -6,7 +6,7 @@ pub table Scene | particles: Size | hue: Int {
   frost         | 20_000          | 215
   coral         | 30_000          | 340
   soot          | 25_000          | 15
-  stain         | 30_000          | 25
+  stain         | 12_000          | 25
 }
 
 pub fn Scene.setup(self) -> Setup {
