@@ -74,14 +74,29 @@ pub fn Cluster.children(self) -> List<List<Size>> {
 
 // For each particle, the size of the branch that starts there: itself and all its descendants.
 pub fn Cluster.branch_sizes(self) -> List<Int> {
+  claim result.size == @particles.size
+  claim every id, size in result { size == 1 + @descendants(id, id + 1) }
+
   var sizes = List.filled(@particles.size, 1)
 
   // Children come after their parents, so a branch is complete before it's added to its parent's.
   for id, particle in reverse @particles {
+    invariant sizes.size == @particles.size
+    invariant every other, size in sizes { size == 1 + @descendants(other, max(id, other + 1)) }
+
     if particle.parent is some(parent) { sizes[parent] += sizes[id] }
   }
 
   sizes
+}
+
+// Counts the children of `ancestor` whose ids are at least `first`, and all that descend from them.
+pub spec fn Cluster.descendants(self, ancestor: Int, first: Int) -> Int {
+  decreases max(@particles.size - first, 0)
+
+  if not 0 <= first < @particles.size { return 0 }
+  is_child = @particles[first].parent is some(parent) and parent == ancestor
+  @descendants(ancestor, first + 1) + if is_child { 1 + @descendants(first, first + 1) } else { 0 }
 }
 
 // For each particle, the id of the seed that it descends from. A seed's is its own.

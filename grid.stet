@@ -31,6 +31,8 @@ pub fn Bounds.square(radius: Size) -> Bounds {
 }
 
 pub fn Bounds.has(self, cell: Cell) -> Bool {
+  claim result == not (cell.x < @left or cell.x > @right or cell.y < @top or cell.y > @bottom)
+
   @left <= cell.x <= @right and @top <= cell.y <= @bottom
 }
 

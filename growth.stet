@@ -64,6 +64,11 @@ pub fn Growth.new(setup: Setup) -> Growth fails SetupError {
     result.tally() == Tally { released: 0, attached: 0, lost: 0, walking: 0 }
   }
 
+  claim if succeeds {
+    result.world.bounds == setup.bounds
+      and every cell in setup.barriers { result.world.barriers.has(cell) }
+  }
+
   setup.check()
   highest = world.highest_level(setup)
   start = World.new(setup)
@@ -161,6 +166,18 @@ pub fn Growth.release_at(edit self, cell: Cell, kind: Size = 0) {
 pub fn Growth.advance(edit self, roll: u64) -> Move? {
   claim (result is none) == (old @walkers).is_empty()
   claim @released == old @released
+  claim @world.bounds == old @world.bounds and identical(@world.barriers, old @world.barriers)
+
+  // The move that's reported is the one that was made.
+  spec mover = if old @turn < old @walkers.size { old @turn } else { 0 }
+  claim if result is some(move) {
+    move.from == (old @walkers)[mover].cell and match move.outcome {
+      :stepped(to) | :jumped(to) => @walkers[mover].cell == to
+      :bumped => @walkers[mover].cell == move.from
+      :attached(_) | :lost(_) => @walkers.size == old @walkers.size - 1
+    }
+  }
+
   claim if result is some(move) and move.outcome is :stepped(to) {
     touches(move.from, to) and @world.is_free(to)
   }

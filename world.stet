@@ -28,7 +28,9 @@ internal type World {
   space: Space,
 }
   // No particle sits on a barrier or outside the bounds.
-  claim every particle in @cluster.particles { @is_open(particle.cell) }
+  claim every particle in @cluster.particles {
+    @bounds.has(particle.cell) and not @barriers.has(particle.cell)
+  }
 
   // The map of empty space misses nothing.
   claim every particle in @cluster.particles { @space.is_solid(particle.cell) }
