@@ -15,3 +15,14 @@ SPEC.md is a brief, so these were decided here. The owner may want another answe
 4. Released particles always equal those attached, lost and still walking.
 5. Long jumps only save time: a particle ends up where it would have by single steps, with the same odds.
 6. The same setup and the same random numbers grow the same cluster.
+
+## Other rules
+- Seeds come first in the cluster, in the order listed. One that is listed twice counts once, unless the kinds differ, which is refused.
+- Seeds, barriers and release points outside the bounds are refused, and so is a seed on a barrier.
+- A release onto a barrier, into the cluster or from a part of a ring that is out of bounds counts as released and lost.
+- Rings are centered on the middle of the smallest rectangle that holds the seeds.
+- Walkers take turns, one move each. When one leaves, the last in the list takes its place.
+- A walker tries to stick before it steps, so it attaches in the cell where its move began. If it steps toward something solid, it stays where it is.
+- A buried or expired walker counts as walking until its next turn, which is a move like any other.
+- A long jump uses one move of a lifetime, so a walker can expire without long jumps that wouldn't with them.
+- There is no dimension for a largest tree of fewer than 128 particles, or one that didn't spread as it grew. An estimate isn't held between 1 and 2.

@@ -1,3 +1,84 @@
 # frost
 
-A Stet package that grows feathery clusters from wandering particles.
+A Stet package that grows feathery clusters, like frost, soot or coral. Particles wander over a square grid until they stick to the cluster or are lost (diffusion-limited aggregation). You supply the seeds, barriers, release points, kinds of particle and random numbers. You get the cluster as a family tree.
+
+## Start here
+Add it to your project with `stet add PATH/TO/frost local/frost`, and then:
+
+```stet
+import local/frost { Bounds, Cell, Growth, Seed, Setup }
+import random
+
+fn main() {
+  setup = Setup { bounds: Bounds.square(2000), seeds: [Seed { cell: Cell { x: 0, y: 0 } }] }
+  var growth = Growth.new(setup), rng = random.new(1)
+  growth.grow(10_000, () => rng.next())
+
+  cluster = growth.cluster()
+  sizes = cluster.branch_sizes()
+  for id in cluster.children()[0] {
+    Console.print("a branch of {sizes[id]} began at time {cluster.particles[id].arrived}")
+  }
+
+  if cluster.fractal_dimension() is some(dimension) {
+    Console.print("the dimension is about {dimension.to_fixed(2)}")
+  }
+}
+```
+
+The demo draws four scenes as SVG: `frost`, `coral`, `soot` and `stain`. Their setups, in demo/scenes.stet, show barriers, drift and kinds.
+
+    stet build demo/main.stet -o tmp/demo
+    tmp/demo coral > tmp/coral.svg
+    tmp/demo frost 100000 7 > tmp/frost.svg   # 100,000 particles, from random seed 7
+
+## The setup
+| Field | What it is | Default |
+|-|-|-|
+| `bounds` | The rectangle that everything is in, up to 2^30 cells from (0, 0). y grows downward. Empty space takes no memory. | |
+| `seeds` | The particles that the cluster starts from, each with a cell and a kind. | |
+| `barriers` | Cells that walkers can't enter and don't stick to. `frost.line(from, to)` makes a wall. | None |
+| `sources` | Each has a kind, a weight and a place. That's `:points(cells)`, or `:ring(gap)` for a circle that stays `gap` cells outside the cluster. | `:ring(5)` |
+| `kinds` | A kind is named by its position in this list. | One, with the defaults below |
+| `long_jumps` | Whether walkers may cross empty space in one move. | `true` |
+
+| A kind's field | What it is | Default |
+|-|-|-|
+| `sticks_to` | A chance from 0 to 1 for each kind. On each move, every particle that shares a side with the walker has that chance of catching it. | `[1.0]` |
+| `drift` | The average step, as `Drift { x, y }`. The sizes of the two may add up to 1. | None |
+| `lifetime` | The number of moves after which a walker is lost. | 1,000,000 |
+
+`Growth.new` fails with a `SetupError` that says what's wrong with a faulty setup.
+
+## Growing
+| Call | What it does |
+|-|-|
+| `grow(count, roll, crowd: 1, patience: 10_000_000)` | Attaches `count` more particles, with `crowd` walking at once. `roll` returns 64 random bits. It fails with `Stalled` if `patience` moves and releases in a row attach nothing, and keeps what has grown. |
+| `release(bits)`, `release_at(cell, kind)` | Starts one walker, from a source or in a cell of your choice. |
+| `advance(bits)` | Moves the next walker, and returns what happened, as an animation would need. |
+| `tally()`, `losses`, `walkers`, `time` | How many were released, attached, lost and are walking, why they were lost, where the walkers are, and how many moves have been made. |
+| `cluster().particles` | Each one's `cell`, `kind`, `parent` and `arrived` time, in order of arrival. A particle's id is its position here. |
+| `cluster().at(cell)`, `children()`, `roots()`, `branch_sizes()` | The particle in a cell, and each particle's children, seed and branch size (itself included). |
+| `cluster().fractal_dimension()` | How the largest tree's radius grew with its size. For classic frost it averages 1.7, give or take 0.1 at 1,000 particles and 0.05 at 50,000. |
+
+## Long jumps and speed
+A layered map says how large an empty square surrounds a walker. The walker then jumps to that square's edge, with the odds that single steps would have had, including drift. Beyond a radius of 256, it lands on one of 2,044 evenly spaced cells of the edge.
+
+A million particles of classic frost take about 11 seconds on one core, and 130 MB. Walkers move slowly beside anything that they don't stick to, so low chances cost more, and so do long barriers: a walker that reaches one spends about as many moves as the barrier has cells, or more. Drift limits the length of a jump, so with drift keep the bounds fairly close, or the walkers that miss will use up the patience.
+
+## What's proved
+For any setup and any random numbers:
+- Every attached particle shares a side with its recorded parent, which arrived earlier. Only seeds have no parent, and a particle never changes once it has arrived.
+- No cell holds two particles of the cluster, and none is on a barrier or outside the bounds.
+- A long jump never passes through the cluster or a barrier: the whole square from its start out to its landing is empty. A step goes to a free cell beside the walker.
+- Released particles always equal those attached, lost and still walking.
+- A branch's size is one more than the number of its particle's descendants.
+
+`grow` is also proved to end, and to attach exactly `count` unless it stalls, but only for the `roll` that the demo gives it.
+
+## What's only tested
+- The odds of steps, jumps, sticking and sources. Jumps are compared with a plain step-by-step calculation to within 1e-9 up to a radius of 64, and by their averages beyond that. Whole walks are compared with a plain model, with jumps and without.
+- The checks on a setup, the causes of losses, `children`, `roots`, `line` and the fractal dimension.
+- That the same numbers grow the same cluster.
+
+Indexes and arithmetic are checked at run time. A `crowd` of 0, or an unknown kind in `release_at`, panics.
