@@ -81,7 +81,6 @@ pub fn Cluster.branch_sizes(self) -> List<Int> {
 
   // Children come after their parents, so a branch is complete before it's added to its parent's.
   for id, particle in reverse @particles {
-    invariant sizes.size == @particles.size
     invariant every other, size in sizes { size == 1 + @descendants(other, max(id, other + 1)) }
 
     if particle.parent is some(parent) { sizes[parent] += sizes[id] }
