@@ -108,3 +108,17 @@ test "classic frost has a dimension near 1.71" {
 
   expect (total / 12.0).is_near(1.71, 0.06)
 }
+
+test "each walker follows the drift and lifetime of its own kind" {
+  kinds = [
+    Kind { sticks_to: [1.0, 1.0], drift: Drift { x: 1.0 } },
+    Kind { sticks_to: [1.0, 1.0], drift: Drift { y: -1.0 }, lifetime: 3 },
+  ]
+
+  var growth = Growth.new(Setup { ..one_seed(20), kinds }), rng = random.new(1)
+  for kind in 0..2 { growth.release_at(Cell { x: 5, y: 5 }, kind) }
+  for _ in 0..6 { _ = growth.advance(rng.next()) }
+  expect growth.walkers.map(walker => walker.cell) == [Cell { x: 8, y: 5 }, Cell { x: 5, y: 2 }]
+  for _ in 0..2 { _ = growth.advance(rng.next()) }
+  expect growth.walkers.map(walker => walker.kind) == [0] and growth.losses.expired == 1
+}
