@@ -59,6 +59,21 @@ pub type Growth {
   claim @time >= 0
   claim every walker in @walkers { @world.is_open(walker.cell) }
 
+  // A particle never changes once it has arrived, and nor does the setup.
+  claim every method { @continues(old self) }
+
+// Whether this has the same setup as `earlier`, and all of its particles just as they were.
+pub spec fn Growth.continues(self, earlier: Growth) -> Bool {
+  before = earlier.world.cluster.particles
+  before.size <= @world.cluster.particles.size
+    and @world.cluster.particles[..before.size] == before
+    and @seed_count == earlier.seed_count
+    and @world.bounds == earlier.world.bounds
+    and identical(@world.barriers, earlier.world.barriers)
+    and identical(@kinds, earlier.kinds)
+    and identical(@motions, earlier.motions)
+}
+
 pub fn Growth.new(setup: Setup) -> Growth fails SetupError {
   claim if succeeds {
     result.tally() == Tally { released: 0, attached: 0, lost: 0, walking: 0 }
@@ -117,9 +132,7 @@ pub fn Growth.grow(
 
   claim terminates
 
-  for done in 0..count {
-    invariant @world.cluster.particles.size == old @world.cluster.particles.size + done
-
+  for _ in 0..count {
     if not @attach_one(roll, crowd, patience) { fail Stalled { patience } }
   }
 }
@@ -166,7 +179,6 @@ pub fn Growth.release_at(edit self, cell: Cell, kind: Size = 0) {
 pub fn Growth.advance(edit self, roll: u64) -> Move? {
   claim (result is none) == (old @walkers).is_empty()
   claim @released == old @released
-  claim @world.bounds == old @world.bounds and identical(@world.barriers, old @world.barriers)
 
   // The move that's reported is the one that was made.
   spec mover = if old @turn < old @walkers.size { old @turn } else { 0 }

@@ -1,0 +1,25 @@
+// Laws that are only here to be proved. The package's users can't import this file.
+
+import ./growth { Growth }
+
+// The prover knows nothing about this port's answers, so it stands for every source of numbers.
+pub port Dice {
+  roll() -> u64
+}
+
+// `grow` is only proved for the closures that the package gives it, so this gives it the most
+// general one. The claims are in a user's terms, and hold whether or not the growth stalls.
+pub fn grow_with_any_rolls(edit growth: Growth, count: Size, crowd: Size, patience: Size) {
+  require crowd >= 1
+  spec before = (old growth).cluster().particles
+  claim every id, particle in before { growth.cluster().particles.get(id) == particle }
+  claim if succeeds {
+    growth.cluster().particles.size == before.size + count
+  } else {
+    growth.cluster().particles.size < before.size + count
+  }
+
+  claim terminates
+
+  growth.grow(count, () => Dice.roll(), crowd, patience)
+}
