@@ -75,6 +75,7 @@ pub spec fn Growth.continues(self, earlier: Growth) -> Bool {
 }
 
 pub fn Growth.new(setup: Setup) -> Growth fails SetupError {
+  claim succeeds == setup.is_valid()
   claim if succeeds {
     result.tally() == Tally { released: 0, attached: 0, lost: 0, walking: 0 }
   }

@@ -74,8 +74,46 @@ SetupError is Shown {
   }
 }
 
+// Whether a cluster can be grown from this setup.
+pub spec fn Setup.is_valid(self) -> Bool {
+  edges = [@bounds.left, @bounds.top, @bounds.right, @bounds.bottom]
+  (every edge in edges { edge.abs() <= 1 << 30 })
+    and (every kind in @kinds { kind.is_valid(@kinds.size) })
+    and (every cell in @barriers { @bounds.has(cell) })
+    and @has_valid_seeds()
+    and @has_valid_sources()
+}
+
+internal spec fn Kind.is_valid(self, kind_count: Int) -> Bool {
+  @sticks_to.size == kind_count
+    and (every chance in @sticks_to { 0.0 <= chance <= 1.0 })
+    and @drift.x.abs() + @drift.y.abs() <= 1.0
+}
+
+spec fn Setup.has_valid_seeds(self) -> Bool {
+  @seeds.size > 0 and every seed in @seeds {
+    @bounds.has(seed.cell)
+      and not @barriers.has(seed.cell)
+      and seed.kind < @kinds.size
+      and every other in @seeds {
+        if other.cell == seed.cell { other.kind == seed.kind }
+      }
+  }
+}
+
+spec fn Setup.has_valid_sources(self) -> Bool {
+  (any source in @sources { source.weight > 0 }) and every source in @sources {
+    source.kind < @kinds.size
+      and if source.place is :points(cells) {
+        cells.size > 0 and every cell in cells { @bounds.has(cell) }
+      }
+  }
+}
+
 // Fails with the first thing that is wrong with the setup.
 internal fn Setup.check(self) fails SetupError {
+  claim succeeds == @is_valid()
+
   for edge in [@bounds.left, @bounds.top, @bounds.right, @bounds.bottom] {
     if not -max_coordinate <= edge <= max_coordinate { fail :bounds_too_large }
   }
@@ -93,10 +131,17 @@ internal fn Setup.check(self) fails SetupError {
 }
 
 fn Setup.check_seeds(self) fails SetupError {
+  claim succeeds == @has_valid_seeds()
+
   if @seeds.is_empty() { fail :no_seeds }
   barriers = Set.of(@barriers)
   var kind_at = Map<Cell, Size>()
-  for Seed { cell, kind } in @seeds {
+  for at, Seed { cell, kind } in @seeds {
+    invariant every seed in @seeds[..at] { kind_at.get(seed.cell) == seed.kind }
+    invariant every seen, seen_kind in kind_at {
+      any seed in @seeds { seed.cell == seen and seed.kind == seen_kind }
+    }
+
     @check_inside(cell)
     @check_kind(kind)
     if barriers.has(cell) { fail :seed_on_barrier(cell) }
@@ -105,6 +150,8 @@ fn Setup.check_seeds(self) fails SetupError {
 }
 
 fn Setup.check_sources(self) fails SetupError {
+  claim succeeds == @has_valid_sources()
+
   if @sources.all(source => source.weight == 0) { fail :no_sources }
   for source in @sources {
     @check_kind(source.kind)
