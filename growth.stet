@@ -80,9 +80,22 @@ pub fn Growth.new(setup: Setup) -> Growth fails SetupError {
     result.tally() == Tally { released: 0, attached: 0, lost: 0, walking: 0 }
   }
 
+  claim if succeeds { result.time == 0 and result.losses == Losses {} }
+
+  // It has the setup's bounds, barriers and kinds, and no others.
   claim if succeeds {
     result.world.bounds == setup.bounds
-      and every cell in setup.barriers { result.world.barriers.has(cell) }
+      and identical(result.kinds, setup.kinds)
+      and every cell: Cell { result.world.barriers.has(cell) == setup.barriers.has(cell) }
+  }
+
+  // Its cluster is the seeds, and no seed loses its cell or its kind to another listing.
+  claim if succeeds { result.cluster().particles == world.planted(setup.seeds) }
+  claim if succeeds {
+    every seed in setup.seeds {
+      result.cluster().at(seed.cell) is some(id)
+        and result.cluster().particles[id].kind == seed.kind
+    }
   }
 
   setup.check()

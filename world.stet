@@ -4,7 +4,7 @@ import ./cluster { Cluster, Particle }
 import ./grid { Bounds, Cell, Side, distance, touches }
 import ./motion { Motion }
 import ./odds
-import ./setup { Kind, Setup }
+import ./setup { Kind, Seed, Setup }
 import ./space { Level, Space }
 
 // What happens to a walker in one move.
@@ -45,8 +45,8 @@ internal fn highest_level(setup: Setup) -> Level {
 // The setup has to have passed its check.
 internal fn World.new(setup: Setup) -> World {
   claim result.bounds == setup.bounds
-  claim every cell in setup.barriers { result.barriers.has(cell) }
-  claim every particle in result.cluster.particles { particle.parent is none }
+  claim every cell: Cell { result.barriers.has(cell) == setup.barriers.has(cell) }
+  claim result.cluster.particles == planted(setup.seeds)
 
   var map = Space.new(highest_level(setup))
   for cell in setup.barriers { map.fill(cell) }
@@ -57,7 +57,9 @@ internal fn World.new(setup: Setup) -> World {
     space: map,
   }
 
-  for seed in setup.seeds {
+  for at, seed in setup.seeds {
+    invariant world.cluster.particles == planted(setup.seeds[..at])
+
     if not world.is_open(seed.cell) { panic("a checked setup has no seed on a closed cell") }
     if world.cluster.at(seed.cell) is none {
       world.add(Particle { cell: seed.cell, kind: seed.kind, parent: none, arrived: 0 })
@@ -65,6 +67,25 @@ internal fn World.new(setup: Setup) -> World {
   }
 
   world
+}
+
+// The particles that these seeds become, in the order listed. A cell's first listing is its only
+// one.
+pub spec fn planted(seeds: [Seed]) -> [Particle] {
+  claim every particle in result {
+    particle.parent is none
+      and particle.arrived == 0
+      and any seed in seeds { seed.cell == particle.cell and seed.kind == particle.kind }
+  }
+
+  claim every seed in seeds {
+    any particle in result { particle.cell == seed.cell }
+  }
+
+  last = seeds.last() else return []
+  earlier = planted(seeds[..seeds.size - 1])
+  if any particle in earlier { particle.cell == last.cell } { return earlier }
+  earlier + [Particle { cell: last.cell, kind: last.kind, parent: none, arrived: 0 }]
 }
 
 // Whether a particle could ever be in this cell.
