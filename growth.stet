@@ -115,6 +115,9 @@ pub fn Growth.cluster(self) -> read Cluster { @world.cluster }
 
 pub fn Growth.tally(self) -> Tally {
   claim result.released == result.attached + result.lost + result.walking
+  claim result.attached == @world.cluster.particles.count(particle => particle.parent is not none)
+  claim result.lost == @losses.escaped + @losses.blocked + @losses.buried + @losses.expired
+  claim result.released == @released and result.walking == @walkers.size
 
   Tally {
     released: @released,
@@ -167,8 +170,9 @@ fn Growth.attach_one(edit self, roll: fn() -> u64, crowd: Size, patience: Size) 
 
 // Starts a walker from one of the sources, as 64 random bits decide.
 pub fn Growth.release(edit self, roll: u64) {
-  claim @released == old @released + 1
-  claim identical(@world, old @world)
+  claim any cell: Cell {
+    any kind: Size { @has_released(old self, cell, kind) }
+  }
 
   (cell, kind) = @sources.pick(roll)
   @release_at(cell, kind)
@@ -177,8 +181,7 @@ pub fn Growth.release(edit self, roll: u64) {
 // Starts a walker in this cell. If the cell isn't free, the particle is lost at once.
 pub fn Growth.release_at(edit self, cell: Cell, kind: Size = 0) {
   require kind < @kinds.size
-  claim @released == old @released + 1
-  claim identical(@world, old @world)
+  claim @has_released(old self, cell, kind)
 
   if @world.is_free(cell) {
     @walkers.push(Walker { id: @released, cell, kind })
@@ -189,19 +192,41 @@ pub fn Growth.release_at(edit self, cell: Cell, kind: Size = 0) {
   @released += 1
 }
 
+// Whether one more particle has been released, which is walking in this cell if that was free, and
+// is otherwise lost as blocked.
+spec fn Growth.has_released(self, earlier: Growth, cell: Cell, kind: Size) -> Bool {
+  is_free = earlier.world.is_free(cell)
+  newcomers: [Walker] = if is_free { [Walker { id: earlier.released, cell, kind }] } else { [] }
+  @released == earlier.released + 1
+    and @walkers == earlier.walkers + newcomers
+    and (every cause: Loss {
+      @losses.of(cause) == earlier.losses.of(cause) + Int(cause == :blocked and not is_free)
+    })
+    and identical(@world, earlier.world)
+    and @time == earlier.time
+    and @turn == earlier.turn
+}
+
 // Moves the walker whose turn it is, as 64 random bits decide. Returns none if nothing is walking.
 pub fn Growth.advance(edit self, roll: u64) -> Move? {
   claim (result is none) == (old @walkers).is_empty()
   claim @released == old @released
+  claim if result is none { identical(self, old self) } else { @time == old @time + 1 }
 
-  // The move that's reported is the one that was made.
+  // The move that's reported is the one that was made, and no other walker is touched.
   spec mover = if old @turn < old @walkers.size { old @turn } else { 0 }
+  spec waiting = old @walkers
   claim if result is some(move) {
-    move.from == (old @walkers)[mover].cell and match move.outcome {
-      :stepped(to) | :jumped(to) => @walkers[mover].cell == to
-      :bumped => @walkers[mover].cell == move.from
-      :attached(_) | :lost(_) => @walkers.size == old @walkers.size - 1
+    move.walker == waiting[mover].id and move.from == waiting[mover].cell and match move.outcome {
+      :stepped(to) | :jumped(to) => @has_moved(waiting, mover, to)
+      :bumped => @has_moved(waiting, mover, move.from)
+      :attached(_) | :lost(_) => @has_removed(waiting, mover)
     }
+  }
+
+  // A loss is counted once, under the cause that's reported.
+  claim every cause: Loss {
+    @losses.of(cause) == (old @losses).of(cause) + Int(result?.outcome == Outcome.lost(cause))
   }
 
   claim if result is some(move) and move.outcome is :stepped(to) {
@@ -216,10 +241,8 @@ pub fn Growth.advance(edit self, roll: u64) -> Move? {
   // The cluster only changes by gaining the walker that attached.
   spec before = old @world.cluster.particles
   claim if result is some(move) and move.outcome is :attached(parent) {
-    @world.cluster.particles.size == before.size + 1
-      and @world.cluster.particles[..before.size] == before
-      and @world.cluster.particles[before.size].cell == move.from
-      and @world.cluster.particles[before.size].parent == parent
+    @world.cluster.particles
+      == before + [Particle { cell: move.from, kind: waiting[mover].kind, parent, arrived: @time }]
   } else {
     @world.cluster.particles == before
   }
@@ -258,6 +281,38 @@ pub fn Growth.advance(edit self, roll: u64) -> Move? {
   }
 
   Move { walker: id, from: cell, outcome }
+}
+
+// Whether the walker at `mover` has used one move to get to this cell and passed on the turn, while
+// the others are as they were.
+spec fn Growth.has_moved(self, earlier: [Walker], mover: Int, to: Cell) -> Bool {
+  @turn == mover + 1 and @walkers.size == earlier.size and every at, walker in @walkers {
+    if at == mover {
+      walker.id == earlier[at].id
+        and walker.kind == earlier[at].kind
+        and walker.cell == to
+        and walker.moves == earlier[at].moves + 1
+    } else {
+      walker == earlier[at]
+    }
+  }
+}
+
+// Whether the walker at `mover` is gone and the last one has its place and its turn, while the
+// others are as they were.
+spec fn Growth.has_removed(self, earlier: [Walker], mover: Int) -> Bool {
+  @turn == mover and @walkers.size == earlier.size - 1 and every at, walker in @walkers {
+    walker == earlier[if at == mover { earlier.size - 1 } else { at }]
+  }
+}
+
+pub spec fn Losses.of(self, cause: Loss) -> Int {
+  match cause {
+    :escaped => @escaped
+    :blocked => @blocked
+    :buried => @buried
+    :expired => @expired
+  }
 }
 
 fn Losses.total(self) -> Int { @escaped + @blocked + @buried + @expired }
