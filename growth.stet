@@ -57,7 +57,9 @@ pub type Growth {
   }
 
   claim @time >= 0
-  claim every walker in @walkers { @world.is_open(walker.cell) }
+  claim every walker in @walkers { @world.is_open(walker.cell) and walker.kind < @kinds.size }
+  claim every particle in @world.cluster.particles { particle.kind < @kinds.size }
+  claim every kind in @kinds { kind.is_valid(@kinds.size) }
 
   // A particle never changes once it has arrived, and nor does the setup.
   claim every method { @continues(old self) }
@@ -236,6 +238,16 @@ pub fn Growth.advance(edit self, roll: u64) -> Move? {
   // A long jump never passes through the cluster or a barrier, whatever path it stands for.
   claim if result is some(move) and move.outcome is :jumped(to) {
     @world.is_empty_around(move.from, distance(move.from, to))
+  }
+
+  // A walker never attaches to a kind for which its chance is 0.
+  claim if result is some(move) and move.outcome is :attached(parent) {
+    @kinds[waiting[mover].kind].sticks_to[@world.cluster.particles[parent].kind] > 0.0
+  }
+
+  // Beside a particle for which its chance is 1, it attaches unless it has expired or been buried.
+  claim if result is some(move) and move.outcome is not (:attached(_) | :lost(:expired | :buried)) {
+    not @world.is_sure_to_catch(move.from, @kinds[waiting[mover].kind])
   }
 
   // The cluster only changes by gaining the walker that attached.

@@ -112,6 +112,13 @@ internal spec fn World.is_empty_around(self, cell: Cell, radius: Int) -> Bool {
     and every barrier in @barriers { distance(cell, barrier) > radius }
 }
 
+// Whether a particle beside the cell has a chance of 1 of catching a walker of this kind.
+internal spec fn World.is_sure_to_catch(self, cell: Cell, kind: Kind) -> Bool {
+  any particle in @cluster.particles {
+    touches(cell, particle.cell) and kind.sticks_to.get(particle.kind) == 1.0
+  }
+}
+
 // Decides the next move of a walker in this cell. The roll's high half steers the walker, and its
 // low half decides whether it sticks. `level` remembers how much room the walker had last time,
 // which only speeds up the search.
@@ -123,14 +130,19 @@ internal fn World.next_move(
   motion: Motion,
   roll: u64,
 ) -> Outcome {
+  proved require every chance in kind.sticks_to { 0.0 <= chance <= 1.0 }
   claim match result {
     :stepped(to) => touches(cell, to) and @is_free(to)
     :jumped(to) => @is_empty_around(cell, distance(cell, to)) and @is_free(to)
     :attached(parent) => @cluster.at(cell) is none
       and parent < @cluster.particles.size
       and touches(cell, @cluster.particles[parent].cell)
+      and kind.sticks_to.get(@cluster.particles[parent].kind) is some(chance)
+      and chance > 0.0
     else => true
   }
+
+  claim if @is_sure_to_catch(cell, kind) { result is :attached(_) | :lost(:buried) }
 
   steering = u32(roll >> 32)
   limit = min(motion.highest_level(), space.level_within(@bounds.margin(cell)))
@@ -153,18 +165,44 @@ internal fn World.next_move(
 // Gives each particle beside the cell its own chance to catch the walker, and returns the first
 // that does.
 fn World.find_parent(self, cell: Cell, kind: Kind, roll: u32) -> Size? {
+  proved require every chance in kind.sticks_to { 0.0 <= chance <= 1.0 }
   claim if result is some(parent) {
-    parent < @cluster.particles.size and touches(cell, @cluster.particles[parent].cell)
+    parent < @cluster.particles.size
+      and touches(cell, @cluster.particles[parent].cell)
+      and kind.sticks_to.get(@cluster.particles[parent].kind) is some(chance)
+      and chance > 0.0
   }
+
+  claim if @is_sure_to_catch(cell, kind) { result is not none }
 
   // The lowest two bits shuffle the sides, so that each of any two comes first half of the time.
   shuffle = Int(roll & 3)
   luck = F64(roll) / odds.rolls
   var chance_of_missing = 1.0
   for turn in 0..4 {
+    invariant 0.0 <= luck < chance_of_missing <= 1.0
+    invariant every side in Side.all {
+      if (Int(side) ^ shuffle) < turn and @cluster.at(cell.neighbor(side)) is some(id) {
+        kind.sticks_to.get(@cluster.particles[id].kind) != 1.0
+      }
+    }
+
     id = @cluster.at(cell.neighbor(Side.all[turn ^ shuffle])) else continue
-    chance_of_missing *= 1.0 - kind.sticks_to[@cluster.particles[id].kind]
+    chance = kind.sticks_to[@cluster.particles[id].kind]
+    spec before = chance_of_missing
+    chance_of_missing *= 1.0 - chance
+
+    // Rounding doesn't blur a chance of 0 or 1.
+    prove if chance == 0.0 { chance_of_missing == before }
+    prove if chance == 1.0 { chance_of_missing == 0.0 }
     if luck >= chance_of_missing { return id }
+  }
+
+  prove every side in Side.all { (Int(side) ^ shuffle) < 4 } by { cases shuffle }
+  prove every particle in @cluster.particles {
+    if touches(cell, particle.cell) {
+      any side in Side.all { particle.cell == cell.neighbor(side) }
+    }
   }
 
   none

@@ -39,6 +39,14 @@ test "a walker sticks only to the kinds that it's meant to, and not at a corner"
   expect move_right(cell(0, 1), [1.0, 1.0], roll) == :stepped(cell(1, 1))
 }
 
+test "chances of 0 and 1 are exact, whichever side is asked first" {
+  roll = u64(each(0, 0xffff_fffc) + each(0..4))
+  expect move_right(cell(0, 0), [0.0, 0.0], roll) == :bumped
+  expect move_right(cell(0, 0), [0.0, 1.0], roll) == :attached(1)
+  expect move_right(cell(0, 0), [1.0, 0.0], roll) == :attached(0)
+  expect move_right(cell(0, 0), [0.1, 1.0], roll) is :attached(_)
+}
+
 test "each neighbor has its own chance, and neither always goes first" {
   world = small_world()
   kind = Kind { sticks_to: [0.5, 0.25] }
