@@ -231,13 +231,27 @@ pub fn Growth.advance(edit self, roll: u64) -> Move? {
     @losses.of(cause) == (old @losses).of(cause) + Int(result?.outcome == Outcome.lost(cause))
   }
 
+  // The cause is the true one, and a walker that's too old or has been buried gets no further.
+  claim if result is some(move) {
+    is_too_old = waiting[mover].moves >= @kinds[waiting[mover].kind].lifetime
+    is_covered = (old @world).cluster.at(move.from) is not none
+    match move.outcome {
+      :lost(:expired) => is_too_old
+      :lost(:buried) => is_covered and not is_too_old
+      :lost(:escaped) => @world.bounds.is_edge(move.from) and not is_too_old and not is_covered
+      :lost(:blocked) => false
+      else => not is_too_old and not is_covered
+    }
+  }
+
+  claim if result is some(move) and move.outcome is :bumped { @world.is_beside_solid(move.from) }
   claim if result is some(move) and move.outcome is :stepped(to) {
     touches(move.from, to) and @world.is_free(to)
   }
 
   // A long jump never passes through the cluster or a barrier, whatever path it stands for.
   claim if result is some(move) and move.outcome is :jumped(to) {
-    @world.is_empty_around(move.from, distance(move.from, to))
+    @world.is_empty_around(move.from, distance(move.from, to)) and distance(move.from, to) >= 2
   }
 
   // A walker never attaches to a kind for which its chance is 0.

@@ -94,7 +94,14 @@ internal fn World.is_open(self, cell: Cell) -> Bool {
 }
 
 // Whether a particle could enter this cell now.
-internal fn World.is_free(self, cell: Cell) -> Bool { @is_open(cell) and @cluster.at(cell) is none }
+internal fn World.is_free(self, cell: Cell) -> Bool {
+  claim result
+    == (@bounds.has(cell)
+      and not @barriers.has(cell)
+      and every particle in @cluster.particles { particle.cell != cell })
+
+  @is_open(cell) and @cluster.at(cell) is none
+}
 
 internal fn World.add(edit self, particle: Particle) {
   proved require @is_open(particle.cell) and @cluster.can_add(particle)
@@ -119,6 +126,12 @@ internal spec fn World.is_sure_to_catch(self, cell: Cell, kind: Kind) -> Bool {
   }
 }
 
+// Whether a barrier or a particle shares a side with the cell.
+internal spec fn World.is_beside_solid(self, cell: Cell) -> Bool {
+  (any barrier in @barriers { touches(cell, barrier) })
+    or any particle in @cluster.particles { touches(cell, particle.cell) }
+}
+
 // Decides the next move of a walker in this cell. The roll's high half steers the walker, and its
 // low half decides whether it sticks. `level` remembers how much room the walker had last time,
 // which only speeds up the search.
@@ -130,17 +143,24 @@ internal fn World.next_move(
   motion: Motion,
   roll: u64,
 ) -> Outcome {
+  proved require @is_open(cell)
   proved require every chance in kind.sticks_to { 0.0 <= chance <= 1.0 }
   claim match result {
     :stepped(to) => touches(cell, to) and @is_free(to)
-    :jumped(to) => @is_empty_around(cell, distance(cell, to)) and @is_free(to)
+    :jumped(to) =>
+      distance(cell, to) >= 2 and @is_empty_around(cell, distance(cell, to)) and @is_free(to)
     :attached(parent) => @cluster.at(cell) is none
       and parent < @cluster.particles.size
       and touches(cell, @cluster.particles[parent].cell)
       and kind.sticks_to.get(@cluster.particles[parent].kind) is some(chance)
       and chance > 0.0
-    else => true
+    :bumped => @is_beside_solid(cell)
+    :lost(:escaped) => @bounds.is_edge(cell)
+    :lost(:buried) => true
+    :lost(:blocked | :expired) => false
   }
+
+  claim (result is :lost(:buried)) == (@cluster.at(cell) is not none)
 
   claim if @is_sure_to_catch(cell, kind) { result is :attached(_) | :lost(:buried) }
 
