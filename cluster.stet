@@ -64,8 +64,18 @@ internal spec fn Cluster.can_add(self, particle: Particle) -> Bool {
 
 // For each particle, the ids of those that attached to it, earliest first.
 pub fn Cluster.children(self) -> List<List<Size>> {
+  claim result.size == @particles.size
+  claim every parent, ids in result {
+    ids == range_list(0, @particles.size).filter(id => @particles[id].parent == parent)
+  }
+
   var children = List.filled(@particles.size, List<Size>())
   for id, particle in @particles {
+    invariant children.size == @particles.size
+    invariant every parent, ids in children {
+      ids == range_list(0, id).filter(child => @particles[child].parent == parent)
+    }
+
     if particle.parent is some(parent) { children[parent].push(id) }
   }
 
@@ -100,6 +110,13 @@ pub spec fn Cluster.descendants(self, ancestor: Int, first: Int) -> Int {
 
 // For each particle, the id of the seed that it descends from. A seed's is its own.
 pub fn Cluster.roots(self) -> List<Size> {
+  claim result.size == @particles.size
+  claim every id, root in result {
+    root == if @particles[id].parent is some(parent) { result[parent] } else { id }
+  }
+
+  claim every root in result { root < @particles.size and @particles[root].parent is none }
+
   var roots = List<Size>()
   for id, particle in @particles {
     roots.push(if particle.parent is some(parent) { roots[parent] } else { id })
