@@ -7,6 +7,7 @@ SPEC.md is a brief, so these were decided here. The owner may want another answe
 - **Does "no cell holds two" cover walkers?** No, only the cluster. Walkers pass through each other.
 - **What is an arrival time?** The number of moves that all walkers had made by then. A long jump is one move, so times give the order of arrival, and aren't physical time.
 - **Are seeds "released" or "attached"?** Neither. They are in the cluster from time 0, and have no parent.
+- **Which neighbor becomes the parent, if several catch a walker at once?** One coin picks the row or the column, and another picks the side. So two neighbors share evenly, but of three, the middle one gets half and the others a quarter each. Even thirds would change the branch sizes, and not the odds of any shape.
 
 ## Rules that must always hold
 1. Every attached particle touches its recorded parent, which arrived earlier.

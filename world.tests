@@ -62,3 +62,31 @@ test "each neighbor has its own chance, and neither always goes first" {
   // other.
   expect caught == [28, 12]
 }
+
+// Of 1,024 evenly spread rolls, how many give a walker in (0, 0) to the neighbor on its left, on
+// its right, above and below. Each of them has a kind of its own.
+fn catches(sticks_to: List<F64>) -> List<Int> {
+  seeds = Side.all.map(side => Seed { cell: cell(side.dx, side.dy), kind: Int(side) })
+  world = World.new(Setup { bounds: Bounds.square(5), seeds })
+  var caught = List.filled(4, 0)
+  for luck in 0..256 {
+    for shuffle in 0..4 {
+      roll = u32((luck << 24) + shuffle)
+      if world.find_parent(cell(0, 0), Kind { sticks_to }, roll) is some(id) { caught[id] += 1 }
+    }
+  }
+
+  caught
+}
+
+// One coin picks the axis that goes first, and another the side, so the middle one of three gets
+// half.
+test catches {
+  [1.0, 1.0, 0.0, 0.0] => [512, 512, 0, 0]
+  [0.0, 1.0, 1.0, 0.0] => [0, 512, 512, 0]
+  [1.0, 1.0, 1.0, 0.0] => [256, 256, 512, 0]
+  [1.0, 0.0, 1.0, 1.0] => [512, 0, 256, 256]
+  [1.0, 1.0, 1.0, 1.0] => [256, 256, 256, 256]
+  [0.5, 0.5, 0.5, 0.5] => [240, 240, 240, 240]
+  [0.5, 0.0, 0.0, 1.0] => [256, 0, 0, 768]
+}

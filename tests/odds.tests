@@ -1,13 +1,16 @@
 // Compares where real walkers end up with a plain model that has no jumps, no map and no random
 // numbers. The model pours one walker's worth of chance over the grid, a step at a time.
 
-import frost { Bounds, Cell, Drift, Growth, Kind, Seed, Setup }
+import frost { Bounds, Cell, Drift, Growth, Kind, Particle, Seed, Setup }
 import random
 
 const size = 40
 const start = Cell { x: 11, y: 13 }
 const sticks_to: List<F64> = [0.3, 1.0]
 const walkers = 20_000
+
+// The cell of a walker's last move, and the particle that it stuck to unless it escaped.
+data End { cell: Cell, parent: Size? }
 
 // Two rows of seeds, one of each kind, with a slanted barrier that partly shelters them.
 fn scene(drift: Drift, long_jumps: Bool) -> Setup {
@@ -23,8 +26,8 @@ fn scene(drift: Drift, long_jumps: Bool) -> Setup {
   }
 }
 
-// For each cell, the chance that the walker's last move is made there, as it attaches or escapes.
-fn expected_ends(setup: Setup) -> Map<Cell, F64> {
+// The chance of each end, for a walker that sets out toward these particles.
+fn expected_ends(setup: Setup, particles: [Particle]) -> Map<End, F64> {
   Drift { x: drift_x, y: drift_y } = setup.kinds[0].drift
   even = (1.0 - drift_x.abs() - drift_y.abs()) / 4.0
   steps = [
@@ -34,24 +37,26 @@ fn expected_ends(setup: Setup) -> Map<Cell, F64> {
     (0, -1, even + max(-drift_y, 0.0)),
   ]
 
-  var is_solid = square(false), grip = square(0.0), held = square(0.0), ended = square(0.0)
+  var is_solid = square(false), miss = square(1.0)
   for cell in setup.barriers { is_solid[cell.x][cell.y] = true }
-  for Seed { cell, kind } in setup.seeds {
+  for Particle { cell, kind, .. } in particles {
     is_solid[cell.x][cell.y] = true
-    grip[cell.x][cell.y] = sticks_to[kind]
+    miss[cell.x][cell.y] = 1.0 - sticks_to[kind]
   }
 
+  // `visits` is the average number of moves that begin in each cell.
+  var held = square(0.0), visits = square(0.0), ends = Map<End, F64>()
   held[start.x][start.y] = 1.0
   while held.sum(column => column.sum()) > 1e-7 {
     for x in 1..=size {
       for y in 1..=size {
-        here = replace(edit held[x][y], 0.0)
-        var walking = here
-        for (dx, dy, _) in steps { walking *= 1.0 - grip[x + dx][y + dy] }
-        ended[x][y] += here - walking
+        var walking = replace(edit held[x][y], 0.0)
+        if walking == 0.0 { continue }
+        visits[x][y] += walking
+        for (dx, dy, _) in steps { walking *= miss[x + dx][y + dy] }
         for (dx, dy, chance) in steps {
           if not (1 <= x + dx <= size and 1 <= y + dy <= size) {
-            ended[x][y] += walking * chance
+            ends.get_or_insert(End { cell: Cell { x, y }, parent: none }, 0.0) += walking * chance
           } else if is_solid[x + dx][y + dy] {
             held[x][y] += walking * chance
           } else {
@@ -62,13 +67,20 @@ fn expected_ends(setup: Setup) -> Map<Cell, F64> {
     }
   }
 
-  var ends = Map<Cell, F64>()
-  for x, column in ended {
-    for y, chance in column {
-      if chance > 0.0 { ends[Cell { x, y }] = chance }
+  for parent, particle in particles {
+    for (dx, dy, _) in steps {
+      (x, y) = (particle.cell.x - dx, particle.cell.y - dy)
+      if visits[x][y] == 0.0 { continue }
+
+      // Half of the time the opposite neighbor goes before this one, and so do the two across.
+      past_opposite = (1.0 + miss[x - dx][y - dy]) / 2.0
+      past_across = (1.0 + miss[x + dy][y + dx] * miss[x - dy][y - dx]) / 2.0
+      ends[End { cell: Cell { x, y }, parent }] =
+        visits[x][y] * past_opposite * past_across * sticks_to[particle.kind]
     }
   }
 
+  ends.retain((_, chance) => chance > 0.0)
   ends
 }
 
@@ -76,26 +88,26 @@ fn square<T: Copy>(value: T) -> List<List<T>> {
   List.filled(size + 2, List.filled(size + 2, value))
 }
 
-// Walks each walker in its own copy of the scene, and counts the cells of their last moves.
-fn observed_ends(setup: Setup) -> Map<Cell, Int> {
-  fresh = Growth.new(setup)
-  var ends = Map<Cell, Int>(), rng = random.new(1)
+// Walks each walker in its own copy of the growth, and counts their ends.
+fn observed_ends(fresh: Growth) -> Map<End, Int> {
+  var ends = Map<End, Int>(), rng = random.new(1)
   for _ in 0..walkers {
     var growth = copy fresh, last = start
     growth.release_at(start)
     while growth.advance(rng.next()) is some(move) { last = move.from }
-    ends.increment(last)
+    parent = growth.cluster().particles.get(fresh.cluster().particles.size)?.parent
+    ends.increment(End { cell: last, parent })
   }
 
   ends
 }
 
-// How many standard deviations the chi-squared statistic is above its mean. Cells that expect only
+// How many standard deviations the chi-squared statistic is above its mean. Ends that expect only
 // a few walkers are pooled.
-fn surprise(observed: Map<Cell, Int>, expected: Map<Cell, F64>) -> F64 {
+fn surprise(observed: Map<End, Int>, expected: Map<End, F64>) -> F64 {
   var bins = List<(F64, F64)>(), rare_seen = 0.0, rare_due = 0.0
-  for cell, chance in expected {
-    seen = F64(observed.get(cell) else 0)
+  for end, chance in expected {
+    seen = F64(observed.get(end) else 0)
     due = chance * F64(walkers)
     if due >= 10.0 {
       bins.push((seen, due))
@@ -113,14 +125,17 @@ test "walkers end up where the plain model says, with long jumps and without" {
   set_time_limit(120s)
   drift = each(Drift {}, Drift { x: 0.06, y: 0.03 }, Drift { x: 0.3, y: 0.35 })
   setup = scene(drift, long_jumps: each(true, false))
-  observed = observed_ends(setup)
-  expected = expected_ends(setup)
-  expect observed.all((cell, _) => expected.has(cell))
+  growth = Growth.new(setup)
+  observed = observed_ends(growth)
+  expected = expected_ends(setup, growth.cluster().particles)
+  expect expected.values().sum().is_near(1.0, 1e-6)
+  expect observed.all((end, _) => expected.has(end))
   expect surprise(observed, expected) < 4.0
 }
 
 test "that comparison notices a drift of one part in a hundred" {
   set_time_limit(120s)
-  observed = observed_ends(scene(Drift { x: 0.01 }, true))
-  expect surprise(observed, expected_ends(scene(Drift {}, true))) > 4.0
+  growth = Growth.new(scene(Drift { x: 0.01 }, true))
+  expected = expected_ends(scene(Drift {}, true), growth.cluster().particles)
+  expect surprise(observed_ends(growth), expected) > 4.0
 }
