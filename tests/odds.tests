@@ -1,7 +1,7 @@
 // Compares where real walkers end up with a plain model that has no jumps, no map and no random
 // numbers. The model pours one walker's worth of chance over the grid, a step at a time.
 
-import frost { Bounds, Cell, Drift, Growth, Kind, Particle, Seed, Setup }
+import frost { Bounds, Cell, Drift, Growth, Kind, Particle, Seed, Setup, Source }
 import random
 
 const size = 40
@@ -21,9 +21,17 @@ fn scene(drift: Drift, long_jumps: Bool) -> Setup {
     bounds: Bounds { left: 1, top: 1, right: size, bottom: size },
     seeds: shy + eager,
     barriers: frost.line(Cell { x: 17, y: 28 }, Cell { x: 24, y: 23 }),
+    sources: [Source { place: :points([start]) }, Source { place: :points([start]), kind: 1 }],
     kinds: [Kind { sticks_to, drift }, Kind { sticks_to }],
     long_jumps,
   }
+}
+
+// The scene after 60 particles of both kinds have attached, with nothing left walking.
+fn grown(setup: Setup) -> Growth {
+  var growth = Growth.new(setup), rng = random.new(2)
+  growth.grow(60, () => rng.next())
+  growth
 }
 
 // The chance of each end, for a walker that sets out toward these particles.
@@ -121,16 +129,44 @@ fn surprise(observed: Map<End, Int>, expected: Map<End, F64>) -> F64 {
   (bins.sum(((seen, due)) => (seen - due).powi(2) / due) - freedom) / (2.0 * freedom).sqrt()
 }
 
-test "walkers end up where the plain model says, with long jumps and without" {
-  set_time_limit(120s)
-  drift = each(Drift {}, Drift { x: 0.06, y: 0.03 }, Drift { x: 0.3, y: 0.35 })
-  setup = scene(drift, long_jumps: each(true, false))
-  growth = Growth.new(setup)
+fn expect_same_as_model(setup: Setup, growth: Growth) {
   observed = observed_ends(growth)
   expected = expected_ends(setup, growth.cluster().particles)
   expect expected.values().sum().is_near(1.0, 1e-6)
   expect observed.all((end, _) => expected.has(end))
   expect surprise(observed, expected) < 4.0
+}
+
+fn are_beside(a: Cell, b: Cell) -> Bool { (a.x - b.x).abs() + (a.y - b.y).abs() == 1 }
+
+test "walkers end up where the plain model says, with long jumps and without" {
+  set_time_limit(120s)
+  drift = each(Drift {}, Drift { x: 0.06, y: 0.03 }, Drift { x: 0.3, y: 0.35 })
+  setup = scene(drift, long_jumps: each(true, false))
+  expect_same_as_model(setup, Growth.new(setup))
+}
+
+// Unlike the seeds, a grown cluster has tips to jump past, and nooks with two or three neighbors.
+test "they do so around a cluster that has grown, too" {
+  set_time_limit(120s)
+  drift = each(Drift {}, Drift { x: 0.06, y: 0.03 }, Drift { x: 0.3, y: 0.35 })
+  setup = scene(drift, long_jumps: each(true, false))
+  expect_same_as_model(setup, grown(setup))
+}
+
+test "that comparison notices if a walker gets the earliest of its neighbors for a parent" {
+  set_time_limit(120s)
+  setup = scene(Drift { x: 0.06, y: 0.03 }, true)
+  growth = grown(setup)
+  particles = growth.cluster().particles
+  var observed = Map<End, Int>()
+  for end, count in observed_ends(growth) {
+    earliest = particles.find_where(particle => are_beside(particle.cell, end.cell))
+    parent = if end.parent is none { none } else { earliest }
+    observed.get_or_insert(End { cell: end.cell, parent }, 0) += count
+  }
+
+  expect surprise(observed, expected_ends(setup, particles)) > 4.0
 }
 
 test "that comparison notices a drift of one part in a hundred" {
