@@ -6,6 +6,7 @@ SPEC.md is a brief, so these were decided here. The owner may want another answe
 - **When is a particle lost?** When it leaves the bounds, is released onto a cell that isn't free, has another particle attach in its cell, or outlives its kind's lifetime.
 - **Does "no cell holds two" cover walkers?** No, only the cluster. Walkers pass through each other.
 - **What is an arrival time?** The number of moves that all walkers had made by then. A long jump is one move, so times give the order of arrival, and aren't physical time.
+- **Should a long jump use up as many moves as the steps that it stands for?** For now it uses one, as the owner asked, so rule 5 has exceptions. The ticket named the lifetime. A crowd and `grow`'s patience have the same cause, and were left as they are too.
 - **Are seeds "released" or "attached"?** Neither. They are in the cluster from time 0, and have no parent.
 - **Which neighbor becomes the parent, if several catch a walker at once?** One coin picks the row or the column, and another picks the side. So two neighbors share evenly, but of three, the middle one gets half and the others a quarter each. Even thirds would change the branch sizes, and not the odds of any shape.
 
@@ -14,7 +15,11 @@ SPEC.md is a brief, so these were decided here. The owner may want another answe
 2. No cell holds two particles, and no particle sits on a barrier or outside the bounds.
 3. A long jump never passes through the cluster or a barrier.
 4. Released particles always equal those attached, lost and still walking.
-5. Long jumps only save time: a particle ends up where it would have by single steps, with the same odds.
+5. Long jumps only save time: a particle ends up where it would have by single steps, with the same odds. That holds for a walker that's alone, and whose lifetime wouldn't have run out by single steps. It stops there because a jump counts as one move:
+   - With jumps, a walker gets farther before it expires, and before `grow` runs out of patience.
+   - In a crowd, jumps change who arrives first, and so the cluster that the others meet.
+
+   Also, a jump of more than 256 cells lands on one of 2,044 evenly spaced cells, and not on any cell of its square's edge.
 6. The same setup and the same random numbers grow the same cluster.
 
 ## Other rules
@@ -25,5 +30,4 @@ SPEC.md is a brief, so these were decided here. The owner may want another answe
 - Walkers take turns, one move each. When one leaves, the last in the list takes its place.
 - A walker tries to stick before it steps, so it attaches in the cell where its move began. If it steps toward something solid, it stays where it is.
 - A buried or expired walker counts as walking until its next turn, which is a move like any other.
-- A long jump uses one move of a lifetime, so a walker can expire without long jumps that wouldn't with them.
 - There is no dimension for a largest tree of fewer than 128 particles, or one that didn't spread as it grew. An estimate isn't held between 1 and 2.

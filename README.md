@@ -64,6 +64,8 @@ The demo draws four scenes as SVG: `frost`, `coral`, `soot` and `stain`. Their s
 ## Long jumps and speed
 A layered map says how large an empty square surrounds a walker. The walker then jumps to that square's edge, with the odds that single steps would have had, including drift. Beyond a radius of 256, it lands on one of 2,044 evenly spaced cells of the edge.
 
+A jump counts as one move, so the odds are those of single steps only for a walker that's alone and has time to spare. With one seed at (0, 0), bounds of radius 200 and a `lifetime` of 200, 7,038 of 20,000 separate walkers from (30, 0) attached with long jumps, and 13 without. Even the default lifetime runs out by single steps on walks of about 1,000 cells. In the same way, `patience` goes further with jumps, and in a `crowd` they change which walker arrives first.
+
 A million particles of classic frost take about 11 seconds on one core, and 130 MB. Walkers move slowly beside anything that they don't stick to, so low chances cost more, and so do long barriers: a walker that reaches one spends about as many moves as the barrier has cells, or more. Drift limits the length of a jump, so with drift keep the bounds fairly close, or the walkers that miss will use up the patience.
 
 ## What's proved

@@ -1,0 +1,76 @@
+// Shows where long jumps do change the odds. A jump is one move, however many steps it stands for,
+// so whatever counts moves can tell the difference.
+
+import frost { Bounds, Cell, Drift, Growth, Kind, Seed, Setup }
+import random
+
+// Of 20,000 separate walkers from (30, 0), how many attach to a seed at (0, 0) within 200 moves.
+fn attached_in_short_life(long_jumps: Bool) -> Int {
+  fresh = Growth.new(Setup {
+    bounds: Bounds.square(200),
+    seeds: [Seed { cell: Cell { x: 0, y: 0 } }],
+    kinds: [Kind { lifetime: 200 }],
+    long_jumps,
+  })
+
+  var rng = random.new(1), attached = 0
+  for _ in 0..20_000 {
+    var growth = copy fresh
+    growth.release_at(Cell { x: 30, y: 0 })
+    while growth.advance(rng.next()) is not none {}
+    attached += growth.tally().attached
+  }
+
+  attached
+}
+
+test "long jumps take a walker farther in its lifetime, so more attach" {
+  set_time_limit(120s)
+  expect attached_in_short_life(long_jumps: true) == 7038
+  expect attached_in_short_life(long_jumps: false) == 13
+}
+
+// Two walkers drift toward a wall of seeds, from 10 and 40 cells away. Of 1,000 such races, this is
+// how many the farther one wins.
+fn overtakings(long_jumps: Bool) -> Int {
+  wall = frost.line(Cell { x: 0, y: -200 }, Cell { x: 0, y: 200 })
+  fresh = Growth.new(Setup {
+    bounds: Bounds.square(200),
+    seeds: wall.map(cell => Seed { cell }),
+    kinds: [Kind { drift: Drift { x: -0.5 } }],
+    long_jumps,
+  })
+
+  var rng = random.new(1), overtaken = 0
+  for _ in 0..1000 {
+    var growth = copy fresh
+    for x in [10, 40] { growth.release_at(Cell { x, y: 0 }) }
+    growth.grow(1, () => rng.next())
+    if growth.walkers.map(walker => walker.id) == [0] { overtaken += 1 }
+  }
+
+  overtaken
+}
+
+test "in a crowd, long jumps change who arrives first, and so what the others find" {
+  expect overtakings(long_jumps: true) == 142
+  expect overtakings(long_jumps: false) == 0
+}
+
+fn stalls(long_jumps: Bool) -> Bool {
+  var growth = Growth.new(Setup {
+    bounds: Bounds.square(1000),
+    seeds: frost.line(Cell { x: 0, y: -1000 }, Cell { x: 0, y: 1000 }).map(cell => Seed { cell }),
+    kinds: [Kind { drift: Drift { x: -0.1 } }],
+    long_jumps,
+  })
+
+  var rng = random.new(1)
+  growth.release_at(Cell { x: 400, y: 0 })
+  growth.grow(1, () => rng.next(), patience: 300) catch _ { return true }
+  false
+}
+
+test "a patience that's enough with long jumps may not be without them" {
+  expect not stalls(long_jumps: true) and stalls(long_jumps: false)
+}
