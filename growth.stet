@@ -35,6 +35,7 @@ Stalled is Shown {
   }
 }
 
+// Its methods say `uses nothing`, so that only the setup and the rolls can decide what grows.
 pub type Growth {
   world: World,
   sources: Sources,
@@ -76,7 +77,7 @@ pub spec fn Growth.continues(self, earlier: Growth) -> Bool {
     and identical(@motions, earlier.motions)
 }
 
-pub fn Growth.new(setup: Setup) -> Growth fails SetupError {
+pub fn Growth.new(setup: Setup) -> Growth fails SetupError uses nothing {
   claim succeeds == setup.is_valid()
   claim if succeeds {
     result.tally() == Tally { released: 0, attached: 0, lost: 0, walking: 0 }
@@ -140,7 +141,7 @@ pub fn Growth.grow(
   roll: fn() -> u64,
   crowd: Size = 1,
   patience: Size = 10_000_000,
-) fails Stalled {
+) fails Stalled uses nothing {
   require crowd >= 1
   spec goal = old @world.cluster.particles.size + count
   claim if succeeds {
@@ -171,7 +172,7 @@ fn Growth.attach_one(edit self, roll: fn() -> u64, crowd: Size, patience: Size) 
 }
 
 // Starts a walker from one of the sources, as 64 random bits decide.
-pub fn Growth.release(edit self, roll: u64) {
+pub fn Growth.release(edit self, roll: u64) uses nothing {
   claim any cell: Cell {
     any kind: Size { @has_released(old self, cell, kind) }
   }
@@ -181,7 +182,7 @@ pub fn Growth.release(edit self, roll: u64) {
 }
 
 // Starts a walker in this cell. If the cell isn't free, the particle is lost at once.
-pub fn Growth.release_at(edit self, cell: Cell, kind: Size = 0) {
+pub fn Growth.release_at(edit self, cell: Cell, kind: Size = 0) uses nothing {
   require kind < @kinds.size
   claim @has_released(old self, cell, kind)
 
@@ -210,7 +211,7 @@ spec fn Growth.has_released(self, earlier: Growth, cell: Cell, kind: Size) -> Bo
 }
 
 // Moves the walker whose turn it is, as 64 random bits decide. Returns none if nothing is walking.
-pub fn Growth.advance(edit self, roll: u64) -> Move? {
+pub fn Growth.advance(edit self, roll: u64) -> Move? uses nothing {
   claim (result is none) == (old @walkers).is_empty()
   claim @released == old @released
   claim if result is none { identical(self, old self) } else { @time == old @time + 1 }
