@@ -84,6 +84,17 @@ test "a square that is too large to pour keeps the averages that any walk has" {
   expect x > 0.5 and y.is_near(-x / 3.0, 1e-4) and ruin.is_near(1.0, 1e-4)
 }
 
+test "a jump can land anywhere on the edge up to a radius of 256, and on 2,044 cells beyond that" {
+  radius: Size = each(256, 512, 1 << 20, 1 << 30)
+  exits = shares(Exits.new(Drift {}, radius))
+  expect exits.size == 2044 and exits.all(((_, share)) => share > 0.0)
+  for side in Side.all {
+    landings = exits.filter(((cell, _)) => cell.x * side.dx + cell.y * side.dy == radius)
+    along = landings.map(((cell, _)) => if side.dx == 0 { cell.x } else { cell.y })
+    expect along.sorted() == List.filled_by(511, i => (i - 255) * radius / 256)
+  }
+}
+
 test "a drift that never steps backward allows no jump" {
   expect not can_solve(each(Drift { x: 1.0 }, Drift { x: -0.5, y: 0.5 }), 2)
 }

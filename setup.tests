@@ -62,6 +62,17 @@ test "drift can't be faster than a step" {
   expect with_kind(Kind { drift }).check() fails :drift_too_strong(0)
 }
 
+test "an error names the kind that is at fault" {
+  sound = Kind { sticks_to: [1.0, 1.0] }
+  (faulty, error) = each(
+    (Kind {}, SetupError.wrong_number_of_chances(1)),
+    (Kind { sticks_to: [1.0, 2.0] }, SetupError.not_a_chance(1)),
+    (Kind { ..sound, drift: Drift { x: 2.0 } }, SetupError.drift_too_strong(1)),
+  )
+
+  expect Setup { ..basic(), kinds: [sound, faulty] }.check() fails error
+}
+
 test "an error says where the fault is" {
   expect "{SetupError.outside_bounds(outside)}" == "(11, 0) is outside the bounds"
 }

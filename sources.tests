@@ -27,3 +27,12 @@ test "a ring surrounds the middle of the seeds, and widens as the cluster does" 
   sources.widen_rings(cell(13, -15))
   expect sources.pick(0).0 == cell(25, -16)
 }
+
+test "a ring is centered on the seeds' rectangle, rounded down, and clears the farthest seed" {
+  seeds = [cell(-1, 0), cell(0, 0), cell(0, -1), cell(-9, 0)].map(at => Seed { cell: at })
+  sources = Sources.new([Source { place: :ring(0) }], [Seed { cell: cell(-4, 0) }] + seeds)
+
+  // The middle is (-4.5, -0.5), and (0, 0) is 5.1 cells from (-5, -1).
+  expect [0, 2, 4, 6].map(spot => sources.pick(eighths(0, spot)).0)
+    == [cell(0, -1), cell(-5, 4), cell(-10, -1), cell(-5, -6)]
+}

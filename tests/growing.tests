@@ -15,6 +15,8 @@ fn grown(setup: Setup, count: Size, seed: Int, crowd: Size = 1) -> Growth {
   growth
 }
 
+fn length(cell: Cell) -> F64 { F64(cell.x).hypot(F64(cell.y)) }
+
 test "grow attaches as many as it's asked to, and leaves the rest of the crowd walking" {
   crowd: Size = each(1, 8)
   growth = grown(one_seed(30), 40, 1, crowd)
@@ -29,6 +31,33 @@ test "the same numbers grow the same cluster, in one call or in several" {
   for count in [0, 1, 25, 14] { growth.grow(count, () => rng.next(), crowd: 3) }
   expect growth.cluster().particles == grown(one_seed(30), 40, 1, 3).cluster().particles
   expect growth.cluster().particles != grown(one_seed(30), 40, 2, 3).cluster().particles
+}
+
+test "grow does what release and advance would, with the same numbers" {
+  crowd: Size = each(1, 5)
+  var by_hand = Growth.new(one_seed(30)), rng = random.new(1)
+  while by_hand.tally().attached < 100 {
+    if by_hand.walkers.size < crowd {
+      by_hand.release(rng.next())
+    } else {
+      _ = by_hand.advance(rng.next())
+    }
+  }
+
+  growth = grown(one_seed(30), 100, 1, crowd)
+  expect growth.cluster().particles == by_hand.cluster().particles
+  expect growth.walkers == by_hand.walkers and growth.losses == by_hand.losses
+}
+
+test "a ring stays its gap beyond the farthest particle, as the cluster grows" {
+  growth = grown(one_seed(100), each(0, 10, 200), 1)
+  reach = growth.cluster().particles.map(particle => length(particle.cell)).max() else 0.0
+  var released = copy growth
+  for sixteenth in 0..16 { released.release(u64(sixteenth) << 28) }
+  expect released.walkers.size == 16
+
+  // Rounding to a cell moves a point by up to half of a diagonal.
+  expect released.walkers.all(walker => length(walker.cell).is_near(reach + 5.0, 0.71))
 }
 
 test "growth stalls once the cluster covers its source, and keeps what it has" {
