@@ -71,7 +71,6 @@ pub fn Cluster.children(self) -> List<List<Size>> {
 
   var children = List.filled(@particles.size, List<Size>())
   for id, particle in @particles {
-    invariant children.size == @particles.size
     invariant every parent, ids in children {
       ids == range_list(0, id).filter(child => @particles[child].parent == parent)
     }

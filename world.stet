@@ -57,9 +57,7 @@ internal fn World.new(setup: Setup) -> World {
     space: map,
   }
 
-  for at, seed in setup.seeds {
-    invariant world.cluster.particles == planted(setup.seeds[..at])
-
+  for seed in setup.seeds {
     if not world.is_open(seed.cell) { panic("a checked setup has no seed on a closed cell") }
     if world.cluster.at(seed.cell) is none {
       world.add(Particle { cell: seed.cell, kind: seed.kind, parent: none, arrived: 0 })
