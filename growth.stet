@@ -62,6 +62,20 @@ pub type Growth {
   claim every particle in @world.cluster.particles { particle.kind < @kinds.size }
   claim every kind in @kinds { kind.is_valid(@kinds.size) }
 
+  // No particle hangs from a kind that it can't stick to.
+  claim every particle in @world.cluster.particles {
+    if particle.parent is some(parent) {
+      @kinds[particle.kind].sticks_to[@world.cluster.particles[parent].kind] > 0.0
+    }
+  }
+
+  // After the seeds, ids and arrival times give the same order, with no ties.
+  claim every later in @seed_count..@world.cluster.particles.size {
+    every earlier in 0..later {
+      @world.cluster.particles[earlier].arrived < @world.cluster.particles[later].arrived
+    }
+  }
+
   // A particle never changes once it has arrived, and nor does the setup.
   claim every method { @continues(old self) }
 
