@@ -69,18 +69,37 @@ A jump counts as one move, so the odds are those of single steps only for a walk
 A million particles of classic frost take about 11 seconds on one core, and 130 MB. Walkers move slowly beside anything that they don't stick to, so low chances cost more, and so do long barriers: a walker that reaches one spends about as many moves as the barrier has cells, or more. Drift limits the length of a jump, so with drift keep the bounds fairly close, or the walkers that miss will use up the patience.
 
 ## What's proved
-For any setup and any random numbers:
-- Every attached particle shares a side with its recorded parent, which arrived earlier. Only seeds have no parent, and a particle never changes once it has arrived.
-- No cell holds two particles of the cluster, and none is on a barrier or outside the bounds.
-- A long jump never passes through the cluster or a barrier: the whole square from its start out to its landing is empty. A step goes to a free cell beside the walker.
-- Released particles always equal those attached, lost and still walking.
-- A branch's size is one more than the number of its particle's descendants.
+These hold for any setup and any random numbers, in every call that doesn't panic.
 
-`grow` is also proved to end, and to attach exactly `count` unless it stalls, but only for the `roll` that the demo gives it.
+The start:
+- `Growth.new` refuses a setup exactly when it's faulty, as `Setup.is_valid` in setup.stet defines that. Which error it gives is only tested.
+- A new cluster is the setup's seeds, with their cells and kinds, in the order listed and each once. The bounds, barriers and kinds are the setup's, and never change.
+
+The cluster:
+- Every attached particle shares a side with its recorded parent, which arrived earlier. Only seeds have no parent, and the others are listed in order of arrival time.
+- A particle never changes once it has arrived, whichever method is called.
+- No cell holds two particles of the cluster, and none is on a barrier or outside the bounds.
+- `children` and `roots` follow the recorded parents, and a branch's size is one more than the number of its particle's descendants.
+
+A move:
+- A long jump never passes through the cluster or a barrier: the whole square from its start out to its landing is empty. A step goes to a free cell beside the walker.
+- A walker never attaches to a kind for which its chance is 0. Beside a particle for which its chance is 1, it attaches on that move, though perhaps to another neighbor, unless it has expired or been buried.
+- An attached particle has its walker's cell and kind, and the time of that move.
+- Walkers take turns. `advance` reports the move that it made, and leaves the other walkers as they were, except that the last takes the place of one that leaves.
+- A walker expires exactly when it has used up its lifetime, and is otherwise buried exactly when a particle has its cell. It only escapes from the edge of the bounds, and only bumps beside something solid. That the step was toward that edge or obstacle is only tested.
+
+The counts:
+- Released particles always equal those attached, lost and still walking. Each loss is counted once, under the cause that's reported.
+- `release_at` starts a walker of that kind in that cell if it's free, and otherwise counts it as blocked. `release` does the same for some cell and kind, and its choice is only tested.
+- `grow` ends, if `roll` does. It attaches exactly `count`, or fewer if it stalls. That it only stalls once its patience has run out, and keeps its `crowd` going, is only tested.
+
+`grow` is proved for a `roll` that may return any numbers at all, in proved.stet. The compiler also checks that growing reads no clock, file or random numbers of its own.
 
 ## What's only tested
-- The odds of steps, jumps, sticking and sources. Jumps are compared with a plain step-by-step calculation to within 1e-9 up to a radius of 64, and by their averages beyond that. Whole walks are compared with a plain model, with jumps and without.
-- The checks on a setup, the causes of losses, `children`, `roots`, `line` and the fractal dimension.
-- That the same numbers grow the same cluster.
+- All odds, apart from sticking chances of 0 and 1: those of steps, jumps, sticking, the choice of parent and sources. That includes following the right kind's drift, and taking long jumps at all.
+- That long jumps keep the odds of single steps. One jump is compared with a plain step-by-step calculation to within 1e-9 up to a radius of 64, and by its averages beyond that. Whole walks of a lone walker are compared with a plain model by their last cell and their parent, with jumps and without, around seeds and around a cluster that has grown.
+- Where that stops: tests/move_counts.tests shows a lifetime, a crowd and a patience each giving other results with jumps than without.
+- Where the rings are, `line` and the fractal dimension.
+- That the same numbers grow the same cluster, by `grow` or by `release` and `advance`.
 
-Indexes and arithmetic are checked at run time. A `crowd` of 0, or an unknown kind in `release_at`, panics.
+Nothing is proved about panics. Indexes and arithmetic are checked at run time, and a `crowd` of 0, or an unknown kind in `release_at`, panics.
