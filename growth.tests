@@ -60,6 +60,16 @@ test "every walker gets one turn in each round, even as others leave" {
   expect growth.losses == Losses { escaped: 3 }
 }
 
+test "a walker goes on moving while there's a release before every move" {
+  var growth = windy()
+  for _ in 0..50 {
+    growth.release_at(cell(-3, 0))
+    _ = growth.advance(0)
+  }
+
+  expect growth.cluster().at(cell(-1, 0)) == 1
+}
+
 test "a new growth's cluster is its seeds in the order listed, each of them once" {
   kind = Kind { sticks_to: [1.0, 1.0] }
   first = Seed { cell: cell(2, -1), kind: 1 }

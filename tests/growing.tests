@@ -72,6 +72,17 @@ test "growth stalls once the cluster covers its source, and keeps what it has" {
   expect growth.tally().attached == 4 and growth.losses.blocked == 50
 }
 
+test "a walker gets its turns in a crowd whose other members escape on their first move" {
+  var growth = Growth.new(Setup {
+    ..one_seed(10),
+    sources: [Source { place: :points([Cell { x: 5, y: 10 }]) }],
+    kinds: [Kind { drift: Drift { y: 1.0 } }],
+  })
+
+  growth.release_at(Cell { x: 0, y: -4 })
+  expect growth.grow(1, () => 0, crowd: 2, patience: 1000) succeeds
+}
+
 test "growth stalls if nothing can stick" {
   var growth = Growth.new(Setup { ..one_seed(10), kinds: [Kind { sticks_to: [0.0] }] })
   var rng = random.new(1)
