@@ -1,0 +1,37 @@
+// Checks that no walker is left waiting, whatever else is released or lost in the meantime.
+
+import frost { Bounds, Cell, Growth, Kind, Seed, Setup }
+import random
+
+// A few cells of these bounds are solid or beside the seed, and a few releases are outside them.
+type Coordinate = Int where -4 <= it <= 4
+type Lifetime = Int where 0 <= it <= 12
+type Call = release(Coordinate, Coordinate) | advance
+
+fn small_setup(lifetime: Lifetime) -> Setup {
+  Setup {
+    bounds: Bounds.square(3),
+    seeds: [Seed { cell: Cell { x: 0, y: 0 } }],
+    barriers: [Cell { x: 2, y: 2 }],
+    kinds: [Kind { lifetime }],
+  }
+}
+
+test "all who are walking when a round begins move once, before anyone else does" (
+  calls: List<Call>,
+  lifetime: Lifetime,
+  seed: u32,
+) {
+  var growth = Growth.new(small_setup(lifetime)), rng = random.new(seed), due = Set<Int>()
+  for call in calls {
+    match call {
+      :release(x, y) => growth.release_at(Cell { x, y })
+      :advance => {
+        if due.is_empty() { due = Set.of(growth.walkers.map(walker => walker.id)) }
+        move = growth.advance(rng.next()) else continue
+        expect due.has(move.walker)
+        due.swap_remove(move.walker)
+      }
+    }
+  }
+}
