@@ -85,7 +85,8 @@ A move:
 - A long jump never passes through the cluster or a barrier: the whole square from its start out to its landing is empty. A step goes to a free cell beside the walker.
 - A walker never attaches to a kind for which its chance is 0. Beside a particle for which its chance is 1, it attaches on that move, though perhaps to another neighbor, unless it has expired or been buried.
 - An attached particle has its walker's cell and kind, and the time of that move.
-- Walkers take turns. `advance` reports the move that it made, and leaves the other walkers as they were, except that the last takes the place of one that leaves.
+- Walkers take turns: all who are walking when a round begins move once, before anyone else does.
+- `advance` reports the move that it made, and leaves the other walkers as they were, except that the last takes the place of one that leaves.
 - A walker expires exactly when it has used up its lifetime, and is otherwise buried exactly when a particle has its cell. It only escapes from the edge of the bounds, and only bumps beside something solid. That the step was toward that edge or obstacle is only tested.
 
 The counts:

@@ -43,7 +43,10 @@ pub type Growth {
   motions: List<Motion>,  // There's one for each kind.
   seed_count: Size,
   released: Int = 0,
-  turn: Size = 0,  // The position of the walker that moves next.
+  // The walkers from `turn` up to `round_end` have yet to move in this round. Newcomers wait for
+  // the next, or a stream of them could keep it from ending.
+  turn: Size = 0,
+  round_end: Size = 0,
   pub readonly walkers: List<Walker> = [],
   pub readonly losses: Losses = Losses {},
   pub readonly time: Int = 0,  // The number of moves that have been made.
@@ -58,6 +61,7 @@ pub type Growth {
   }
 
   claim @time >= 0
+  claim @turn <= @round_end <= @walkers.size
   claim every walker in @walkers { @world.is_open(walker.cell) and walker.kind < @kinds.size }
   claim every particle in @world.cluster.particles { particle.kind < @kinds.size }
   claim every kind in @kinds { kind.is_valid(@kinds.size) }
@@ -221,8 +225,11 @@ spec fn Growth.has_released(self, earlier: Growth, cell: Cell, kind: Size) -> Bo
     })
     and identical(@world, earlier.world)
     and @time == earlier.time
-    and @turn == earlier.turn
+    and @due() == earlier.due()
 }
+
+// The walkers that have yet to move in this round.
+spec fn Growth.due(self) -> [Walker] { @walkers[@turn..@round_end] }
 
 // Moves the walker whose turn it is, as 64 random bits decide. Returns none if nothing is walking.
 pub fn Growth.advance(edit self, roll: u64) -> Move? uses nothing {
@@ -231,7 +238,7 @@ pub fn Growth.advance(edit self, roll: u64) -> Move? uses nothing {
   claim if result is none { identical(self, old self) } else { @time == old @time + 1 }
 
   // The move that's reported is the one that was made, and no other walker is touched.
-  spec mover = if old @turn < old @walkers.size { old @turn } else { 0 }
+  spec mover = if old @turn < old @round_end { old @turn } else { 0 }
   spec waiting = old @walkers
   claim if result is some(move) {
     move.walker == waiting[mover].id and move.from == waiting[mover].cell and match move.outcome {
@@ -239,6 +246,15 @@ pub fn Growth.advance(edit self, roll: u64) -> Move? uses nothing {
       :bumped => @has_moved(waiting, mover, move.from)
       :attached(_) | :lost(_) => @has_removed(waiting, mover)
     }
+  }
+
+  // No walker waits forever. A round begins with all of them, and each move takes just the walker
+  // that made it off the round's list.
+  spec round = if (old self).due().is_empty() { waiting[..] } else { (old self).due() }
+  claim if result is some(move) {
+    move.walker == round[0].id
+      and @due().size == round.size - 1
+      and every at in 1..round.size { @due().has(round[at]) }
   }
 
   // A loss is counted once, under the cause that's reported.
@@ -289,7 +305,7 @@ pub fn Growth.advance(edit self, roll: u64) -> Move? uses nothing {
   }
 
   if @walkers.is_empty() { return none }
-  if @turn >= @walkers.size { @turn = 0 }
+  if @turn == @round_end { (@turn, @round_end) = (0, @walkers.size) }
   Walker { id, cell, kind, moves, .. } = @walkers[@turn]
   outcome: Outcome = if moves >= @kinds[kind].lifetime {
     :lost(:expired)
@@ -299,17 +315,12 @@ pub fn Growth.advance(edit self, roll: u64) -> Move? uses nothing {
 
   @time += 1
 
-  // When a walker is removed, the last one takes its place, and so its turn.
   match outcome {
     :stepped(to) | :jumped(to) => {
       @walkers[@turn].cell = to
       @walkers[@turn].moves += 1
-      @turn += 1
     }
-    :bumped => {
-      @walkers[@turn].moves += 1
-      @turn += 1
-    }
+    :bumped => @walkers[@turn].moves += 1
     :attached(parent) => {
       @world.add(Particle { cell, kind, parent, arrived: @time })
       @sources.widen_rings(cell)
@@ -321,13 +332,17 @@ pub fn Growth.advance(edit self, roll: u64) -> Move? uses nothing {
     }
   }
 
+  // A walker that left has given its place to the last one. That gets its turn too, unless it's a
+  // newcomer.
+  if @round_end > @walkers.size { @round_end -= 1 } else { @turn += 1 }
+
   Move { walker: id, from: cell, outcome }
 }
 
-// Whether the walker at `mover` has used one move to get to this cell and passed on the turn, while
-// the others are as they were.
+// Whether the walker at `mover` has used one move to get to this cell, while the others are as they
+// were.
 spec fn Growth.has_moved(self, earlier: [Walker], mover: Int, to: Cell) -> Bool {
-  @turn == mover + 1 and @walkers.size == earlier.size and every at, walker in @walkers {
+  @walkers.size == earlier.size and every at, walker in @walkers {
     if at == mover {
       walker.id == earlier[at].id
         and walker.kind == earlier[at].kind
@@ -339,10 +354,10 @@ spec fn Growth.has_moved(self, earlier: [Walker], mover: Int, to: Cell) -> Bool 
   }
 }
 
-// Whether the walker at `mover` is gone and the last one has its place and its turn, while the
-// others are as they were.
+// Whether the walker at `mover` is gone and the last one has its place, while the others are as
+// they were.
 spec fn Growth.has_removed(self, earlier: [Walker], mover: Int) -> Bool {
-  @turn == mover and @walkers.size == earlier.size - 1 and every at, walker in @walkers {
+  @walkers.size == earlier.size - 1 and every at, walker in @walkers {
     walker == earlier[if at == mover { earlier.size - 1 } else { at }]
   }
 }
