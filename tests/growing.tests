@@ -72,6 +72,19 @@ test "growth stalls once the cluster covers its source, and keeps what it has" {
   expect growth.tally().attached == 4 and growth.losses.blocked == 50
 }
 
+test "the rest of a crowd still arrives once the cluster covers its source" {
+  var growth = Growth.new(Setup {
+    ..one_seed(10),
+    sources: [Source { place: :points([Cell { x: 0, y: -1 }]) }],
+    kinds: [Kind { drift: Drift { y: 1.0 } }],
+  })
+
+  // A first particle covers the source, while this one is still far above it.
+  growth.release_at(Cell { x: 0, y: -9 })
+  expect growth.grow(2, () => 0, crowd: 2, patience: 1000) succeeds
+  expect growth.cluster().at(Cell { x: 0, y: -2 }) == 2
+}
+
 test "a walker gets its turns in a crowd whose other members escape on their first move" {
   var growth = Growth.new(Setup {
     ..one_seed(10),
