@@ -168,6 +168,7 @@ pub fn Growth.grow(
     @world.cluster.particles.size < goal
   }
 
+  claim if fails { @has_used_up(old self, patience, crowd) }
   claim terminates
 
   for _ in 0..count {
@@ -176,7 +177,9 @@ pub fn Growth.grow(
 }
 
 fn Growth.attach_one(edit self, roll: fn() -> u64, crowd: Size, patience: Size) -> Bool {
+  require crowd >= 1
   claim @world.cluster.particles.size == old @world.cluster.particles.size + Int(result)
+  claim if not result { @has_used_up(old self, patience, crowd) }
 
   for _ in 0..patience {
     if @walkers.size < crowd {
@@ -187,6 +190,16 @@ fn Growth.attach_one(edit self, roll: fn() -> u64, crowd: Size, patience: Size) 
   }
 
   false
+}
+
+// Whether all of this patience has been spent since `earlier`, without neglecting the walkers that
+// it had. While any of them remains, moves get at least a third of the patience that's left after
+// filling the crowd.
+pub spec fn Growth.has_used_up(self, earlier: Growth, patience: Size, crowd: Size) -> Bool {
+  moves = @time - earlier.time
+  moves + (@released - earlier.released) >= patience and every walker in @walkers {
+    if walker.id < earlier.released { 3 * moves >= patience - crowd }
+  }
 }
 
 // Starts a walker from one of the sources, as 64 random bits decide.

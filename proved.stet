@@ -19,6 +19,7 @@ pub fn grow_with_any_rolls(edit growth: Growth, count: Size, crowd: Size, patien
     growth.cluster().particles.size < before.size + count
   }
 
+  claim if fails { growth.has_used_up(old growth, patience, crowd) }
   claim terminates
 
   growth.grow(count, () => Dice.roll(), crowd, patience)

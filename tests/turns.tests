@@ -1,11 +1,12 @@
 // Checks that no walker is left waiting, whatever else is released or lost in the meantime.
 
-import frost { Bounds, Cell, Growth, Kind, Seed, Setup }
+import frost { Bounds, Cell, Growth, Kind, Seed, Setup, Source }
 import random
 
 // A few cells of these bounds are solid or beside the seed, and a few releases are outside them.
 type Coordinate = Int where -4 <= it <= 4
 type Lifetime = Int where 0 <= it <= 12
+type Crowd = Int where 1 <= it <= 8
 type Call = release(Coordinate, Coordinate) | advance
 
 fn small_setup(lifetime: Lifetime) -> Setup {
@@ -32,6 +33,27 @@ test "all who are walking when a round begins move once, before anyone else does
         expect due.has(move.walker)
         due.swap_remove(move.walker)
       }
+    }
+  }
+}
+
+// A crowd of 8 has lived out its lives in 104 moves, which is far within this patience.
+test "grow doesn't give up on a walker that could have finished its walk" (
+  gap: Lifetime,
+  crowd: Crowd,
+  lifetime: Lifetime,
+  seed: u32,
+) {
+  // The cluster soon covers the point, and the ring is outside the bounds or soon will be.
+  source = each(Source { place: :points([Cell { x: 0, y: 2 }]) }, Source { place: :ring(u32(gap)) })
+  var growth = Growth.new(Setup { ..small_setup(lifetime), sources: [source] })
+  var rng = random.new(seed)
+  growth.release_at(Cell { x: -2, y: -2 })
+  loop {
+    released = growth.tally().released
+    growth.grow(1, () => rng.next(), crowd, patience: 500) catch _ {
+      expect growth.walkers.all(walker => walker.id >= released)
+      return
     }
   }
 }
