@@ -28,6 +28,7 @@ SPEC.md is a brief, so these were decided here. The owner may want another answe
 - A release onto a barrier, into the cluster or from a part of a ring that is out of bounds counts as released and lost.
 - Rings are centered on the middle of the smallest rectangle that holds the seeds.
 - Walkers move in rounds, once each, in the order of the list. One that's released during a round waits for the next. When one leaves, the last in the list takes its place.
+- In `grow`, a move follows each blocked release, if anything is walking. So a crowd thins out when nearly all releases are blocked, and drains when they all are.
 - A walker tries to stick before it steps, so it attaches in the cell where its move began. If it steps toward something solid, it stays where it is.
 - A buried or expired walker counts as walking until its next turn, which is a move like any other.
 - There is no dimension for a largest tree of fewer than 128 particles, or one that didn't spread as it grew. An estimate isn't held between 1 and 2.

@@ -92,7 +92,8 @@ A move:
 The counts:
 - Released particles always equal those attached, lost and still walking. Each loss is counted once, under the cause that's reported.
 - `release_at` starts a walker of that kind in that cell if it's free, and otherwise counts it as blocked. `release` does the same for some cell and kind, and its choice is only tested.
-- `grow` ends, if `roll` does. It attaches exactly `count`, or fewer if it stalls. That it only stalls once its patience has run out, and keeps its `crowd` going, is only tested.
+- `grow` ends, if `roll` does. It attaches exactly `count`, or fewer if it stalls.
+- `grow` only stalls after at least `patience` moves and releases. If a walker from before the call is still there, at least (`patience` - `crowd`) / 3 of those were moves. That the patience starts again with each particle, and that the `crowd` is kept full, is only tested.
 
 `grow` is proved for a `roll` that may return any numbers at all, in proved.stet. The compiler also checks that growing reads no clock, file or random numbers of its own.
 

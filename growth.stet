@@ -47,6 +47,7 @@ pub type Growth {
   // the next, or a stream of them could keep it from ending.
   turn: Size = 0,
   round_end: Size = 0,
+  was_blocked: Bool = false,  // Whether `grow` spent its last roll on a release that was blocked.
   pub readonly walkers: List<Walker> = [],
   pub readonly losses: Losses = Losses {},
   pub readonly time: Int = 0,  // The number of moves that have been made.
@@ -172,6 +173,8 @@ pub fn Growth.grow(
   claim terminates
 
   for _ in 0..count {
+    invariant @time >= old @time and @released >= old @released
+
     if not @attach_one(roll, crowd, patience) { fail Stalled { patience } }
   }
 }
@@ -180,12 +183,25 @@ fn Growth.attach_one(edit self, roll: fn() -> u64, crowd: Size, patience: Size) 
   require crowd >= 1
   claim @world.cluster.particles.size == old @world.cluster.particles.size + Int(result)
   claim if not result { @has_used_up(old self, patience, crowd) }
+  claim @time >= old @time and @released >= old @released
 
-  for _ in 0..patience {
-    if @walkers.size < crowd {
+  for spent in 0..patience {
+    invariant @time >= old @time and @released >= old @released
+    invariant spent == (@time - old @time) + (@released - old @released)
+    invariant every walker in @walkers {
+      if walker.id < old @released {
+        spent < 3 * (@time - old @time) + min(@walkers.size, crowd) + Int(@was_blocked)
+      }
+    }
+
+    // A move follows each blocked release, since a covered source would never fill the crowd.
+    walking = @walkers.size
+    if walking == 0 or (walking < crowd and not @was_blocked) {
       @release(roll())
-    } else if @advance(roll()) is some(move) and move.outcome is :attached(_) {
-      return true
+      @was_blocked = @walkers.size == walking
+    } else {
+      @was_blocked = false
+      if @advance(roll()) is some(move) and move.outcome is :attached(_) { return true }
     }
   }
 

@@ -85,6 +85,29 @@ test "the rest of a crowd still arrives once the cluster covers its source" {
   expect growth.cluster().at(Cell { x: 0, y: -2 }) == 2
 }
 
+test "stalls change nothing that grows, however often releases are blocked" {
+  setup = Setup { ..one_seed(8), sources: [Source { place: :ring(6) }] }
+  var growth = Growth.new(setup), rng = random.new(1)
+  patience: Size = each(1, 2, 7)
+  while growth.tally().attached < 12 {
+    growth.grow(1, () => rng.next(), crowd: 4, patience: patience) catch _ {}
+  }
+
+  expect growth.losses.blocked > 20
+  expect growth.cluster().particles == grown(setup, 12, 1, 4).cluster().particles
+}
+
+test "the patience starts again with each particle" {
+  var growth = Growth.new(Setup {
+    ..one_seed(10),
+    sources: [Source { place: :points([Cell { x: 0, y: -4 }]) }],
+    kinds: [Kind { drift: Drift { y: 1.0 } }],
+  })
+
+  // The first and longest walk is a release, three steps and the move that attaches.
+  expect growth.grow(4, () => 0, patience: 5) succeeds
+}
+
 test "a walker gets its turns in a crowd whose other members escape on their first move" {
   var growth = Growth.new(Setup {
     ..one_seed(10),
