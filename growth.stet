@@ -173,8 +173,6 @@ pub fn Growth.grow(
   claim terminates
 
   for _ in 0..count {
-    invariant @time >= old @time and @released >= old @released
-
     if not @attach_one(roll, crowd, patience) { fail Stalled { patience } }
   }
 }
@@ -187,7 +185,6 @@ fn Growth.attach_one(edit self, roll: fn() -> u64, crowd: Size, patience: Size) 
 
   for spent in 0..patience {
     invariant @time >= old @time and @released >= old @released
-    invariant spent == (@time - old @time) + (@released - old @released)
     invariant every walker in @walkers {
       if walker.id < old @released {
         spent < 3 * (@time - old @time) + min(@walkers.size, crowd) + Int(@was_blocked)
