@@ -9,6 +9,10 @@ SPEC.md is a brief, so these were decided here. The owner may want another answe
 - **Should a long jump use up as many moves as the steps that it stands for?** For now it uses one, as the owner asked, so rule 5 has exceptions. The ticket named the lifetime. A crowd and `grow`'s patience have the same cause, and were left as they are too.
 - **Are seeds "released" or "attached"?** Neither. They are in the cluster from time 0, and have no parent.
 - **Which neighbor becomes the parent, if several catch a walker at once?** One coin picks the row or the column, and another picks the side. So two neighbors share evenly, but of three, the middle one gets half and the others a quarter each. Even thirds would change the branch sizes, and not the odds of any shape.
+- **Should a dimension above 2 be given?** It is now, though no flat shape has one. A tree that fills in as it grows reads high: about 2.3 for 3,000 particles in a crowd of 3,000, and 3.2 for one that grows out of a narrow channel. It could be none instead, or be measured from the final shape alone.
+- **Should a row of seeds have one dimension for all of its trees?** Now only the largest tree counts, so 5,000 particles on a row of 2,001 seeds get none.
+- **Should the patience grow with the crowd?** Now the crowd shares it. So 10,000 walkers that each need 2,000 moves stall at the default before any arrives, where a lone one wouldn't. Another call carries on.
+- **Should a ring that starts wholly outside the bounds be refused, as a release point is?** Now it's accepted, and `grow` stalls with every release blocked. The default ring does that in `Bounds.square(3)`.
 
 ## Rules that must always hold
 1. Every attached particle touches its recorded parent, which arrived earlier.

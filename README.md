@@ -53,13 +53,13 @@ The demo draws four scenes as SVG: `frost`, `coral`, `soot` and `stain`. Their s
 ## Growing
 | Call | What it does |
 |-|-|
-| `grow(count, roll, crowd: 1, patience: 10_000_000)` | Attaches `count` more particles, with `crowd` walking at once. `roll` returns 64 random bits. It fails with `Stalled` if `patience` moves and releases in a row attach nothing, and keeps what has grown. |
+| `grow(count, roll, crowd: 1, patience: 10_000_000)` | Attaches `count` more particles, with `crowd` walking at once. `roll` returns 64 random bits. It fails with `Stalled` if `patience` moves and releases in a row attach nothing, and keeps what has grown. The whole crowd shares that patience, so raise it for a large one. |
 | `release(bits)`, `release_at(cell, kind)` | Starts one walker, from a source or in a cell of your choice. |
 | `advance(bits)` | Moves the next walker, and returns what happened, as an animation would need. |
 | `tally()`, `losses`, `walkers`, `time` | How many were released, attached, lost and are walking, why they were lost, where the walkers are, and how many moves have been made. |
 | `cluster().particles` | Each one's `cell`, `kind`, `parent` and `arrived` time, in order of arrival. A particle's id is its position here. |
 | `cluster().at(cell)`, `children()`, `roots()`, `branch_sizes()` | The particle in a cell, and each particle's children, seed and branch size (itself included). |
-| `cluster().fractal_dimension()` | How the largest tree's radius grew with its size. For classic frost it averages 1.7, give or take 0.1 at 1,000 particles and 0.05 at 50,000. |
+| `cluster().fractal_dimension()` | How the largest tree's radius grew with its size. For classic frost it averages 1.7, give or take 0.1 at 1,000 particles and 0.05 at 50,000. A tree that fills in as it grows, as in a dense crowd or among barriers, reads too high, and can read above 2. |
 
 ## Long jumps and speed
 A layered map says how large an empty square surrounds a walker. The walker then jumps to that square's edge, with the odds that single steps would have had, including drift. Beyond a radius of 256, it lands on one of 2,044 evenly spaced cells of the edge.
