@@ -185,6 +185,41 @@ test "classic frost has a dimension near 1.71" {
   expect (total / 12.0).is_near(1.71, 0.06)
 }
 
+test "frost that grows out of a narrow channel gets no dimension" {
+  set_time_limit(120s)
+  walls = [-1, 1].flat_map(x => frost.line(Cell { x, y: -30 }, Cell { x, y: 1 }))
+  setup = Setup { ..one_seed(2000), barriers: walls + [Cell { x: 0, y: 1 }] }
+  expect grown(setup, 3000, 1).cluster().fractal_dimension() is none
+}
+
+test "the patch that a dense crowd grows has a dimension of 2" {
+  set_time_limit(120s)
+  expect grown(one_seed(2000), 3000, 1, crowd: 3000).cluster().fractal_dimension() == 2.0
+}
+
+test "the patch that a low sticking chance grows has a dimension of 2" {
+  set_time_limit(120s)
+  setup = Setup { ..one_seed(2000), kinds: [Kind { sticks_to: [0.01] }] }
+  expect grown(setup, 3000, 1).cluster().fractal_dimension() == 2.0
+}
+
+test "a straight needle has a dimension of 1" {
+  setup = Setup {
+    ..one_seed(2000),
+    sources: [Source { place: :points([Cell { x: 0, y: -1500 }]) }],
+    kinds: [Kind { drift: Drift { y: 1.0 } }],
+  }
+
+  expect grown(setup, 300, 1).cluster().fractal_dimension() == 1.0
+}
+
+test "classic frost from random seed 1 keeps its dimension, its tally and its time" {
+  growth = grown(one_seed(2000), 3000, 1)
+  expect growth.cluster().fractal_dimension()?.to_fixed(6) == "1.731388"
+  expect growth.tally().released == 3298 and growth.losses == frost.Losses { escaped: 298 }
+  expect growth.time == 240_259
+}
+
 test "each walker follows the drift and lifetime of its own kind" {
   kinds = [
     Kind { sticks_to: [1.0, 1.0], drift: Drift { x: 1.0 } },
