@@ -128,6 +128,9 @@ pub fn Cluster.roots(self) -> List<Size> {
 // for a needle, 2 for a solid patch and about 1.7 for classic frost. It's none if that tree has
 // fewer than 128 particles, or didn't spread as it grew.
 pub fn Cluster.fractal_dimension(self) -> F64? {
+  // No connected shape on a flat grid has any other dimension.
+  claim if result is some(found) { 1.0 <= found <= 2.0 }
+
   largest = try @branch_sizes().find_max_by(size => size)
   var cells = List<Cell>()
   for id, root in @roots() {
