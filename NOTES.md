@@ -1,7 +1,7 @@
 # Notes
 
 ## Open questions
-- **Should a dimension above 2 be given?** The owner has said no. It still is, until that fault is fixed.
+None.
 
 ## Rules that must always hold
 1. Every attached particle touches its recorded parent, which arrived earlier.
@@ -15,6 +15,7 @@
    Also, a jump of more than 256 cells lands on one of 2,044 evenly spaced cells, and not on any cell of its square's edge.
 6. The same setup and the same random numbers grow the same cluster.
 7. Neighbors that have the same chance of catching a walker are equally likely to be its parent, wherever they are.
+8. A dimension that's given is from 1 to 2.
 
 ## Other rules
 - Touching is sharing a side. A corner doesn't count.
@@ -34,4 +35,3 @@
 - Each particle that shares a side with a walker has its own chance of catching it, independently of the others. The parent is equally likely to be any one of those that catch it.
 - A buried or expired walker counts as walking until its next turn, which is a move like any other.
 - The dimension is that of the largest tree alone, so a long row of seeds may get none.
-- There is no dimension for a largest tree of fewer than 128 particles, or one that didn't spread as it grew. An estimate isn't held between 1 and 2.

@@ -59,7 +59,21 @@ The demo draws four scenes as SVG: `frost`, `coral`, `soot` and `stain`. Their s
 | `tally()`, `losses`, `walkers`, `time` | How many were released, attached, lost and are walking, why they were lost, where the walkers are, and how many moves have been made. |
 | `cluster().particles` | Each one's `cell`, `kind`, `parent` and `arrived` time, in order of arrival. A particle's id is its position here. |
 | `cluster().at(cell)`, `children()`, `roots()`, `branch_sizes()` | The particle in a cell, and each particle's children, seed and branch size (itself included). |
-| `cluster().fractal_dimension()` | How the largest tree's radius grew with its size. For classic frost it averages 1.7, give or take 0.1 at 1,000 particles and 0.05 at 50,000. A tree that fills in as it grows, as in a dense crowd or among barriers, reads too high, and can read above 2. |
+| `cluster().fractal_dimension()` | How the largest tree's radius grew with its size. It's from 1 to 2, or none, as below. |
+
+## The dimension
+The dimension comes from a fit of the largest tree's size against its radius, as it grew. For classic frost it averages 1.7, give or take 0.1 at 1,000 particles and 0.05 at 50,000.
+
+| The fit | The dimension that's given |
+|-|-|
+| Below 1 | 1 |
+| From 1 to 2 | The fit itself |
+| Above 2, up to and including 2.5 | 2, since that's how dense patches read |
+| Above 2.5 | None |
+
+A tree of fewer than 128 particles, or one that didn't spread as it grew, has no fit and gets none.
+
+The number comes from how the tree grew, and not from its final shape. So among barriers or in a crowd it can still read too high, and a 2 may be a capped reading.
 
 ## Long jumps and speed
 A layered map says how large an empty square surrounds a walker. The walker then jumps to that square's edge, with the odds that single steps would have had, including drift. Beyond a radius of 256, it lands on one of 2,044 evenly spaced cells of the edge.
@@ -80,6 +94,7 @@ The cluster:
 - A particle never changes once it has arrived, whichever method is called.
 - No cell holds two particles of the cluster, and none is on a barrier or outside the bounds.
 - `children` and `roots` follow the recorded parents, and a branch's size is one more than the number of its particle's descendants.
+- A dimension that's given is from 1 to 2. Its value, and when there is none, are only tested.
 
 A move:
 - A long jump never passes through the cluster or a barrier: the whole square from its start out to its landing is empty. A step goes to a free cell beside the walker.
@@ -101,7 +116,7 @@ The counts:
 - All odds, apart from sticking chances of 0 and 1: those of steps, jumps, sticking, the choice of parent and sources. That includes following the right kind's drift, and taking long jumps at all.
 - That long jumps keep the odds of single steps. One jump is compared with a plain step-by-step calculation to within 1e-9 up to a radius of 64, and by its averages beyond that. Whole walks of a lone walker are compared with a plain model by their last cell and their parent, with jumps and without, around seeds and around a cluster that has grown.
 - Where that stops: tests/move_counts.tests shows a lifetime, a crowd and a patience each giving other results with jumps than without.
-- Where the rings are, `line` and the fractal dimension.
+- Where the rings are, `line`, and the dimension's fit and what's given for each fit.
 - That the same numbers grow the same cluster, by `grow` or by `release` and `advance`.
 
 Nothing is proved about panics. Indexes and arithmetic are checked at run time, and a `crowd` of 0, or an unknown kind in `release_at`, panics.

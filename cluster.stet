@@ -125,8 +125,9 @@ pub fn Cluster.roots(self) -> List<Size> {
 }
 
 // Estimates the fractal dimension of the largest tree, from how its radius grew with its size: 1
-// for a needle, 2 for a solid patch and about 1.7 for classic frost. It's none if that tree has
-// fewer than 128 particles, or didn't spread as it grew.
+// for a needle, 2 for a solid patch and about 1.7 for classic frost. A fit below 1 is given as 1,
+// and one above 2 and up to 2.5 as 2. It's none if the fit is above 2.5, or if that tree has fewer
+// than 128 particles or didn't spread as it grew. Barriers or a crowd can make it too high.
 pub fn Cluster.fractal_dimension(self) -> F64? {
   // No connected shape on a flat grid has any other dimension.
   claim if result is some(found) { 1.0 <= found <= 2.0 }

@@ -11,10 +11,26 @@ const first_sample = 16
 // The samples have to span a few doublings to show a trend.
 const fewest_cells = 8 * first_sample
 
-// Returns the exponent D for which the number of cells grew as (their radius of gyration)^D. The
-// cells have to be distinct, and in order of arrival. It's none if there are too few, or if the
-// shape didn't spread.
+// Dense patches fit above 2, up to about this. A higher fit says more about the shape's history
+// than about the shape.
+const highest_usable_fit = 2.5
+
+// The cells have to be distinct, and in order of arrival.
 internal fn estimate(cells: [Cell]) -> F64? {
+  claim if result is some(found) { 1.0 <= found <= 2.0 }
+
+  from_fit(try fit(cells))
+}
+
+// Returns the nearest dimension that a connected flat shape can have, unless the fit is too high to
+// be of use.
+fn from_fit(exponent: F64) -> F64? {
+  if exponent <= highest_usable_fit { exponent.clamp(1.0, 2.0) } else { none }
+}
+
+// Returns the exponent D for which the number of cells grew as (their radius of gyration)^D. It's
+// none if there are too few, or if the shape didn't spread.
+fn fit(cells: [Cell]) -> F64? {
   if cells.size < fewest_cells { return none }
 
   var sum_x = 0.0, sum_y = 0.0, sum_squares = 0.0

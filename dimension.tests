@@ -13,8 +13,20 @@ fn shape(side: Int, includes: fn(Int, Int) -> Bool) -> List<Cell> {
   cells.map(cell => Cell { x: cell.x - 1_000_000_000, y: cell.y + 1_000_000_000 })
 }
 
+// It looks at the fit too, since an estimate of 1 or 2 could hide one that's far off.
 fn measures(cells: [Cell], expected: F64, tolerance: F64) -> Bool {
-  estimate(cells) is some(found) and found.is_near(expected, tolerance)
+  [fit(cells), estimate(cells)].all(reading => reading?.is_near(expected, tolerance) == true)
+}
+
+test "a fit from 1 to 2 is given exactly" {
+  exponent = each(1.0, 1.0000000000000002, 1.7313881234567, 1.9999999999999998, 2.0)
+  expect from_fit(exponent) == exponent
+}
+
+test "a fit below 1 is given as 1, one from 2 to 2.5 as 2, and a higher one not at all" {
+  expect from_fit(each(0.001, 0.9999999999999999)) == 1.0
+  expect from_fit(each(2.0000000000000004, 2.5)) == 2.0
+  expect from_fit(each(2.5000000000000004, F64.infinity())) is none
 }
 
 test "a line has dimension 1, and a filled triangle has 2" {
