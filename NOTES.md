@@ -14,7 +14,7 @@ None.
 
    Also, a jump of more than 256 cells lands on one of 2,044 evenly spaced cells, and not on any cell of its square's edge.
 6. The same setup and the same random numbers grow the same cluster.
-7. Neighbors that have the same chance of catching a walker are equally likely to be its parent, wherever they are.
+7. Neighbors that have the same chance of catching a walker are equally likely to be its parent, wherever they are. The choice has 32 random bits, so their chances are equal to within 1e-8.
 8. A dimension that's given is from 1 to 2.
 
 ## Other rules
@@ -32,6 +32,5 @@ None.
 - In `grow`, a move follows each blocked release, if anything is walking. So a crowd thins out when nearly all releases are blocked, and drains when they all are.
 - A crowd shares the patience, so that the patience bounds the work that's spent on one particle.
 - A walker tries to stick before it steps, so it attaches in the cell where its move began. If it steps toward something solid, it stays where it is.
-- Each particle that shares a side with a walker has its own chance of catching it, independently of the others. The parent is equally likely to be any one of those that catch it.
 - A buried or expired walker counts as walking until its next turn, which is a move like any other.
 - The dimension is that of the largest tree alone, so a long row of seeds may get none.

@@ -44,7 +44,7 @@ The demo draws four scenes as SVG: `frost`, `coral`, `soot` and `stain`. Their s
 
 | A kind's field | What it is | Default |
 |-|-|-|
-| `sticks_to` | A chance from 0 to 1 for each kind. On each move, every particle that shares a side with the walker has that chance of catching it. | `[1.0]` |
+| `sticks_to` | A chance from 0 to 1 for each kind. On each move, every particle that shares a side with the walker has that chance of catching it, independently of the others. Its parent is equally likely to be any one of those that catch it. | `[1.0]` |
 | `drift` | The average step, as `Drift { x, y }`. The sizes of the two may add up to 1. | None |
 | `lifetime` | The number of moves after which a walker is lost. | 1,000,000 |
 
@@ -99,6 +99,7 @@ The cluster:
 A move:
 - A long jump never passes through the cluster or a barrier: the whole square from its start out to its landing is empty. A step goes to a free cell beside the walker.
 - A walker never attaches to a kind for which its chance is 0. Beside a particle for which its chance is 1, it attaches on that move, though perhaps to another neighbor, unless it has expired or been buried.
+- Position doesn't decide between two sides with the same chance. A roll puts the sides in an order, and if those two trade places in it, they trade the walker too. That all orders are equally likely, and that each side is given its own neighbor's chance, is only tested.
 - An attached particle has its walker's cell and kind, and the time of that move.
 - Walkers take turns: all who are walking when a round begins move once, before anyone else does.
 - `advance` reports the move that it made, and leaves the other walkers as they were, except that the last takes the place of one that leaves.
@@ -114,9 +115,10 @@ The counts:
 
 ## What's only tested
 - All odds, apart from sticking chances of 0 and 1: those of steps, jumps, sticking, the choice of parent and sources. That includes following the right kind's drift, and taking long jumps at all.
+- That those who catch a walker share it evenly. The counts are compared exactly with a plain model, for chances in quarters.
 - That long jumps keep the odds of single steps. One jump is compared with a plain step-by-step calculation to within 1e-9 up to a radius of 64, and by its averages beyond that. Whole walks of a lone walker are compared with a plain model by their last cell and their parent, with jumps and without, around seeds and around a cluster that has grown.
 - Where that stops: tests/move_counts.tests shows a lifetime, a crowd and a patience each giving other results with jumps than without.
 - Where the rings are, `line`, and the dimension's fit and what's given for each fit.
-- That the same numbers grow the same cluster, by `grow` or by `release` and `advance`.
+- That the same numbers grow the same cluster, by `grow` or by `release` and `advance`. tests/regrowing.tests records the cells, kinds and times of three growths, so that a change to the package can't alter them unnoticed.
 
 Nothing is proved about panics. Indexes and arithmetic are checked at run time, and a `crowd` of 0, or an unknown kind in `release_at`, panics.

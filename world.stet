@@ -1,11 +1,12 @@
 // Everything that stands still, and the rules for what it does to a walker.
 
+import arrays
 import ./cluster { Cluster, Particle }
 import ./grid { Bounds, Cell, Side, distance, touches }
 import ./motion { Motion }
-import ./odds
 import ./setup { Kind, Seed, Setup }
 import ./space { Level, Space }
+import ./sticking
 
 // What happens to a walker in one move.
 pub type Outcome =
@@ -130,9 +131,9 @@ internal spec fn World.is_beside_solid(self, cell: Cell) -> Bool {
     or any particle in @cluster.particles { touches(cell, particle.cell) }
 }
 
-// Decides the next move of a walker in this cell. The roll's high half steers the walker, and its
-// low half decides whether it sticks. `level` remembers how much room the walker had last time,
-// which only speeds up the search.
+// Decides the next move of a walker in this cell. The roll's low half decides whether it sticks.
+// Its high half picks the parent if it does, and otherwise steers it. `level` remembers how much
+// room the walker had last time, which only speeds up the search.
 internal fn World.next_move(
   self,
   cell: Cell,
@@ -172,7 +173,7 @@ internal fn World.next_move(
   is_crowded = clearance is none
   if is_crowded {
     if @cluster.at(cell) is not none { return :lost(:buried) }
-    if @find_parent(cell, kind, u32.wrap(roll)) is some(parent) { return :attached(parent) }
+    if @find_parent(cell, kind, roll) is some(parent) { return :attached(parent) }
   }
 
   to = cell.neighbor(motion.step(steering))
@@ -180,9 +181,9 @@ internal fn World.next_move(
   if is_crowded and not @is_free(to) { :bumped } else { :stepped(to) }
 }
 
-// Gives each particle beside the cell its own chance to catch the walker, and returns the first
-// that does.
-fn World.find_parent(self, cell: Cell, kind: Kind, roll: u32) -> Size? {
+// Gives each particle beside the cell its own chance to catch the walker, and returns one of those
+// that do.
+fn World.find_parent(self, cell: Cell, kind: Kind, roll: u64) -> Size? {
   proved require every chance in kind.sticks_to { 0.0 <= chance <= 1.0 }
   claim if result is some(parent) {
     parent < @cluster.particles.size
@@ -193,35 +194,11 @@ fn World.find_parent(self, cell: Cell, kind: Kind, roll: u32) -> Size? {
 
   claim if @is_sure_to_catch(cell, kind) { result is not none }
 
-  // The lowest two bits shuffle the sides, so that each of any two comes first half of the time.
-  shuffle = Int(roll & 3)
-  luck = F64(roll) / odds.rolls
-  var chance_of_missing = 1.0
-  for turn in 0..4 {
-    invariant 0.0 <= luck < chance_of_missing <= 1.0
-    invariant every side in Side.all {
-      if (Int(side) ^ shuffle) < turn and @cluster.at(cell.neighbor(side)) is some(id) {
-        kind.sticks_to.get(@cluster.particles[id].kind) != 1.0
-      }
-    }
+  chances = arrays.map(Side.all, side => @chance_of_catching(cell.neighbor(side), kind))
+  @cluster.at(cell.neighbor(try sticking.parent_side(chances, roll)))
+}
 
-    id = @cluster.at(cell.neighbor(Side.all[turn ^ shuffle])) else continue
-    chance = kind.sticks_to[@cluster.particles[id].kind]
-    spec before = chance_of_missing
-    chance_of_missing *= 1.0 - chance
-
-    // Rounding doesn't blur a chance of 0 or 1.
-    prove if chance == 0.0 { chance_of_missing == before }
-    prove if chance == 1.0 { chance_of_missing == 0.0 }
-    if luck >= chance_of_missing { return id }
-  }
-
-  prove every side in Side.all { (Int(side) ^ shuffle) < 4 } by { cases shuffle }
-  prove every particle in @cluster.particles {
-    if touches(cell, particle.cell) {
-      any side in Side.all { particle.cell == cell.neighbor(side) }
-    }
-  }
-
-  none
+// The chance that what's in this cell catches a walker of this kind that's beside it.
+fn World.chance_of_catching(self, cell: Cell, kind: Kind) -> F64 {
+  if @cluster.at(cell) is some(id) { kind.sticks_to[@cluster.particles[id].kind] } else { 0.0 }
 }

@@ -39,8 +39,11 @@ test "a walker sticks only to the kinds that it's meant to, and not at a corner"
   expect move_right(cell(0, 1), [1.0, 1.0], roll) == :stepped(cell(1, 1))
 }
 
+// One of 24 evenly spread high halves of a roll, each of which asks the sides in another order.
+fn ordering(number: Int) -> u64 { u64(((2 * number + 1) << 32) / 48) << 32 }
+
 test "chances of 0 and 1 are exact, whichever side is asked first" {
-  roll = u64(each(0, 0xffff_fffc) + each(0..4))
+  roll = ordering(each(0..24)) + u64(each(0, 0xffff_fffc) + each(0..4))
   expect move_right(cell(0, 0), [0.0, 0.0], roll) == :bumped
   expect move_right(cell(0, 0), [0.0, 1.0], roll) == :attached(1)
   expect move_right(cell(0, 0), [1.0, 0.0], roll) == :attached(0)
@@ -52,26 +55,26 @@ test "each neighbor has its own chance, and neither always goes first" {
   kind = Kind { sticks_to: [0.5, 0.25] }
   var caught = [0, 0]
   for luck in 0..16 {
-    for shuffle in 0..4 {
-      roll = u32((luck << 28) + shuffle)
+    for order in 0..24 {
+      roll = ordering(order) + u64(luck << 28)
       if world.find_parent(cell(0, 0), kind, roll) is some(id) { caught[id] += 1 }
     }
   }
 
-  // Of 64 rolls, that's (1/2 + 3/4 * 1/2) / 2 for the first and (1/4 + 1/2 * 1/4) / 2 for the
+  // Of 384 rolls, that's (1/2 + 3/4 * 1/2) / 2 for the first and (1/4 + 1/2 * 1/4) / 2 for the
   // other.
-  expect caught == [28, 12]
+  expect caught == [168, 72]
 }
 
-// Of 1,024 evenly spread rolls, how many give a walker in (0, 0) to the neighbor on its left, on
+// Of 6,144 evenly spread rolls, how many give a walker in (0, 0) to the neighbor on its left, on
 // its right, above and below. Each of them has a kind of its own.
 fn catches(sticks_to: List<F64>) -> List<Int> {
   seeds = Side.all.map(side => Seed { cell: cell(side.dx, side.dy), kind: Int(side) })
   world = World.new(Setup { bounds: Bounds.square(5), seeds })
   var caught = List.filled(4, 0)
   for luck in 0..256 {
-    for shuffle in 0..4 {
-      roll = u32((luck << 24) + shuffle)
+    for order in 0..24 {
+      roll = ordering(order) + u64(luck << 24)
       if world.find_parent(cell(0, 0), Kind { sticks_to }, roll) is some(id) { caught[id] += 1 }
     }
   }
@@ -79,14 +82,12 @@ fn catches(sticks_to: List<F64>) -> List<Int> {
   caught
 }
 
-// One coin picks the axis that goes first, and another the side, so the middle one of three gets
-// half.
 test catches {
-  [1.0, 1.0, 0.0, 0.0] => [512, 512, 0, 0]
-  [0.0, 1.0, 1.0, 0.0] => [0, 512, 512, 0]
-  [1.0, 1.0, 1.0, 0.0] => [256, 256, 512, 0]
-  [1.0, 0.0, 1.0, 1.0] => [512, 0, 256, 256]
-  [1.0, 1.0, 1.0, 1.0] => [256, 256, 256, 256]
-  [0.5, 0.5, 0.5, 0.5] => [240, 240, 240, 240]
-  [0.5, 0.0, 0.0, 1.0] => [256, 0, 0, 768]
+  [1.0, 1.0, 0.0, 0.0] => [3072, 3072, 0, 0]
+  [0.0, 1.0, 1.0, 0.0] => [0, 3072, 3072, 0]
+  [1.0, 1.0, 1.0, 0.0] => [2048, 2048, 2048, 0]
+  [1.0, 0.0, 1.0, 1.0] => [2048, 0, 2048, 2048]
+  [1.0, 1.0, 1.0, 1.0] => [1536, 1536, 1536, 1536]
+  [0.5, 0.5, 0.5, 0.5] => [1440, 1440, 1440, 1440]
+  [0.5, 0.0, 0.0, 1.0] => [1536, 0, 0, 4608]
 }

@@ -80,16 +80,21 @@ fn expected_ends(setup: Setup, particles: [Particle]) -> Map<End, F64> {
       (x, y) = (particle.cell.x - dx, particle.cell.y - dy)
       if visits[x][y] == 0.0 { continue }
 
-      // Half of the time the opposite neighbor goes before this one, and so do the two across.
-      past_opposite = (1.0 + miss[x - dx][y - dy]) / 2.0
-      past_across = (1.0 + miss[x + dy][y + dx] * miss[x - dy][y - dx]) / 2.0
+      rivals = [miss[x - dx][y - dy], miss[x + dy][y + dx], miss[x - dy][y - dx]]
       ends[End { cell: Cell { x, y }, parent }] =
-        visits[x][y] * past_opposite * past_across * sticks_to[particle.kind]
+        visits[x][y] * sticks_to[particle.kind] * share(rivals, catchers: 1)
     }
   }
 
   ends.retain((_, chance) => chance > 0.0)
   ends
+}
+
+// The chance that a neighbor that catches a walker becomes its parent. It shares evenly with the
+// other catchers so far, and with any of these rivals that don't miss.
+fn share(rivals: [F64], catchers: Int) -> F64 {
+  miss = rivals.first() else return 1.0 / F64(catchers)
+  miss * share(rivals[1..], catchers) + (1.0 - miss) * share(rivals[1..], catchers + 1)
 }
 
 fn square<T: Copy>(value: T) -> List<List<T>> {
