@@ -1,5 +1,3 @@
-import arrays
-
 // Rolls with this low half, whose high halves are evenly spread.
 fn spread_rolls(count: Size, low: u32) -> List<u64> {
   List.filled_by(count, i => (u64(((2 * i + 1) << 31) / count) << 32) + u64(low))
@@ -18,7 +16,8 @@ test "sides with the same chance are the parent equally often" (
   b: Side,
   low: u32,
 ) {
-  var chances = arrays.map(percents, percent => F64(percent % 101) / 100.0)
+  var chances = [0.0; 4]
+  for side, percent in percents { chances[side] = F64(percent % 101) / 100.0 }
   chances[Int(b)] = chances[Int(a)]
   parents = spread_rolls(24, each(low, ~low)).map(roll => parent_side(chances, roll))
   expect parents.count(side => side == a) == parents.count(side => side == b)

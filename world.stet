@@ -1,6 +1,5 @@
 // Everything that stands still, and the rules for what it does to a walker.
 
-import arrays
 import ./cluster { Cluster, Particle }
 import ./grid { Bounds, Cell, Side, distance, touches }
 import ./motion { Motion }
@@ -194,7 +193,11 @@ fn World.find_parent(self, cell: Cell, kind: Kind, roll: u64) -> Size? {
 
   claim if @is_sure_to_catch(cell, kind) { result is not none }
 
-  chances = arrays.map(Side.all, side => @chance_of_catching(cell.neighbor(side), kind))
+  var chances = [0.0; 4]
+  for side in Side.all {
+    chances[Int(side)] = @chance_of_catching(cell.neighbor(side), kind)
+  }
+
   @cluster.at(cell.neighbor(try sticking.parent_side(chances, roll)))
 }
 
