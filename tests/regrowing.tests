@@ -1,5 +1,5 @@
 // People keep a setup and a random seed in order to grow a picture again. So what those grow is
-// recorded here, apart from the parents, and a change to the package has to leave it as it is.
+// recorded here, and a change to the package has to leave it as it is.
 
 import frost { Bounds, Cell, Drift, Growth, Kind, Losses, Seed, Setup, Source }
 import random
@@ -44,6 +44,23 @@ test "the same numbers put the same kinds in the same cells at the same times as
       Losses { escaped: 1177, blocked: 3, buried: 6, expired: 143 },
       8327295416264286872,
     )
+}
+
+fn hash_of_parents(long_jumps: Bool, crowd: Size) -> u64 {
+  var growth = Growth.new(scene(long_jumps)), rng = random.new(1)
+  growth.grow(600, () => rng.next(), crowd)
+  var hash: u64 = 0
+  for particle in growth.cluster().particles {
+    if particle.parent is some(parent) { hash = hash *% 1_000_003 +% u64(parent) }
+  }
+
+  hash
+}
+
+test "the same numbers give each particle the same parent as they used to" {
+  set_time_limit(120s)
+  expect hash_of_parents(true, 1) == 12460782482991783084
+  expect hash_of_parents(true, 50) == 1419368831183496731
 }
 
 // Whether a walker attaches, given its chances for the neighbors on its left, on its right, above
