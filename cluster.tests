@@ -21,7 +21,7 @@ fn budded(buds: [(u8, Side)]) -> Cluster {
 }
 
 test "a small family has the expected children and branches" {
-  cluster = budded([(0, :right), (2, :up), (2, :down), (1, :right), (3, :up)])
+  cluster = budded([(0, :right), (2, :top), (2, :bottom), (1, :right), (3, :top)])
   expect cluster.children() == [[2], [5], [3, 4], [6], [], [], []]
   expect cluster.branch_sizes() == [5, 2, 4, 2, 1, 1, 1]
   expect cluster.roots() == [0, 1, 0, 0, 0, 1, 0]
@@ -45,7 +45,7 @@ test "a branch counts every particle whose ancestry leads to it" (buds: List<(u8
 
 test "the dimension is that of the largest tree alone" {
   // The second seed grows a needle, and the first a clump.
-  clump: List<(u8, Side)> = [(0, :left), (0, :up), (0, :down)]
+  clump: List<(u8, Side)> = [(0, :left), (0, :top), (0, :bottom)]
   needle = List.filled_by(200, i => (u8(if i == 0 { 1 } else { i + 4 }), Side.right))
   expect budded(clump).fractal_dimension() is none
   expect budded(clump + needle).fractal_dimension() is some(found) and found.is_near(1.0, 0.002)

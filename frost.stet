@@ -10,6 +10,7 @@ import ./world
 
 pub type Cell = grid.Cell
 pub type Bounds = grid.Bounds
+pub type Side = grid.Side
 
 pub type Setup = setup.Setup
 pub type Seed = setup.Seed

@@ -3,11 +3,12 @@
 // As in a picture, x grows to the right and y grows downward.
 pub data Cell { x: Int, y: Int }
 
-internal table Side | dx: Int | dy: Int {
-  left              | -1      | 0
-  right             | 1       | 0
-  up                | 0       | -1
-  down              | 0       | 1
+// A side of a cell or of the bounds, with the step that goes toward it.
+pub table Side | dx: Int | dy: Int {
+  left         | -1      | 0
+  right        | 1       | 0
+  top          | 0       | -1
+  bottom       | 0       | 1
 }
 
 // A rectangle of cells, which includes all four of its edges.

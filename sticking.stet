@@ -43,7 +43,7 @@ fn first_to_catch(chances: Chances, luck: F64, order: [Side; 4]) -> Side? {
 // Each of the 24 orders of the four sides gets an even share of the roll's high half.
 fn order_for(roll: u64) -> [Side; 4] {
   number = (Int(roll >> 32) * 24) >> 32
-  var order = [Side.left, :right, :up, :down]
+  var order = [Side.left, :right, :top, :bottom]
   order.swap(1, number % 2)
   order.swap(2, number / 2 % 3)
   order.swap(3, number / 6)
