@@ -2,6 +2,7 @@
 
 pub module
 
+import ./area
 import ./cluster
 import ./grid
 import ./growth
@@ -11,6 +12,8 @@ import ./world
 pub type Cell = grid.Cell
 pub type Bounds = grid.Bounds
 pub type Side = grid.Side
+pub type Edge = area.Edge
+pub type Edges = area.Edges
 
 pub type Setup = setup.Setup
 pub type Seed = setup.Seed

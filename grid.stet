@@ -37,11 +37,6 @@ pub fn Bounds.has(self, cell: Cell) -> Bool {
   @left <= cell.x <= @right and @top <= cell.y <= @bottom
 }
 
-// Whether the cell is in line with one of the four edges.
-internal spec fn Bounds.is_edge(self, cell: Cell) -> Bool {
-  cell.x == @left or cell.x == @right or cell.y == @top or cell.y == @bottom
-}
-
 // The radius of the largest square around the cell that fits inside the bounds.
 internal fn Bounds.margin(self, cell: Cell) -> Int {
   claim every other: Cell {

@@ -90,7 +90,7 @@ pub spec fn Growth.continues(self, earlier: Growth) -> Bool {
   before.size <= @world.cluster.particles.size
     and @world.cluster.particles[..before.size] == before
     and @seed_count == earlier.seed_count
-    and @world.bounds == earlier.world.bounds
+    and @world.area == earlier.world.area
     and identical(@world.barriers, earlier.world.barriers)
     and identical(@kinds, earlier.kinds)
     and identical(@motions, earlier.motions)
@@ -104,9 +104,10 @@ pub fn Growth.new(setup: Setup) -> Growth fails SetupError uses nothing {
 
   claim if succeeds { result.time == 0 and result.losses == Losses {} }
 
-  // It has the setup's bounds, barriers and kinds, and no others.
+  // It has the setup's bounds, edges, barriers and kinds, and no others.
   claim if succeeds {
-    result.world.bounds == setup.bounds
+    result.world.area.bounds == setup.bounds
+      and result.world.area.edges == setup.edges
       and identical(result.kinds, setup.kinds)
       and every cell: Cell { result.world.barriers.has(cell) == setup.barriers.has(cell) }
   }
@@ -295,13 +296,21 @@ pub fn Growth.advance(edit self, roll: u64) -> Move? uses nothing {
     match move.outcome {
       :lost(:expired) => is_too_old
       :lost(:buried) => is_covered and not is_too_old
-      :lost(:escaped) => @world.bounds.is_edge(move.from) and not is_too_old and not is_covered
       :lost(:blocked) => false
       else => not is_too_old and not is_covered
     }
   }
 
-  claim if result is some(move) and move.outcome is :bumped { @world.is_beside_solid(move.from) }
+  // It only escapes by a step over an open edge, and a bump has a cause.
+  claim if result is some(move) {
+    heading = @motions[waiting[mover].kind].step(u32(roll >> 32))
+    match move.outcome {
+      :lost(:escaped) => @world.area.meets(move.from, heading, :open)
+      :bumped => @world.is_beside_solid(move.from) or @world.area.meets(move.from, heading, :wall)
+      else => true
+    }
+  }
+
   claim if result is some(move) and move.outcome is :stepped(to) {
     touches(move.from, to) and @world.is_free(to)
   }

@@ -1,12 +1,14 @@
 // What a user supplies to grow a cluster, and the checks on it.
 
+import ./area { Edges }
 import ./grid { Bounds, Cell }
 
 // Bounds may reach this far from (0, 0), which keeps all arithmetic on cells exact.
 internal const max_coordinate = 1 << 30
 
 pub data Setup {
-  bounds: Bounds,  // A walker that steps outside is lost.
+  bounds: Bounds,
+  edges: Edges = Edges {},
   seeds: List<Seed>,
   barriers: List<Cell> = [],  // Walkers can't enter these cells, and don't stick to them.
   sources: List<Source> = [Source { place: :ring(5) }],
@@ -124,7 +126,7 @@ internal fn Setup.check(self) fails SetupError {
     if not (kind.drift.x.abs() + kind.drift.y.abs() <= 1.0) { fail :drift_too_strong(id) }
   }
 
-  // A wall just outside the bounds would look as if it kept walkers in, and wouldn't.
+  // Barriers just outside the bounds would look as if they kept walkers in, and wouldn't.
   for cell in @barriers { @check_inside(cell) }
   @check_seeds()
   @check_sources()

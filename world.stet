@@ -1,5 +1,6 @@
 // Everything that stands still, and the rules for what it does to a walker.
 
+import ./area { Area }
 import ./cluster { Cluster, Particle }
 import ./grid { Bounds, Cell, Side, distance, touches }
 import ./motion { Motion }
@@ -11,25 +12,25 @@ import ./sticking
 pub type Outcome =
   | stepped(Cell)
   | jumped(Cell)
-  | bumped          // It tried to step into a barrier or the cluster, and stayed where it was.
+  | bumped  // It tried to step into a wall, a barrier or the cluster, and stayed where it was.
   | attached(Size)  // It stuck where it was, to the particle with this id.
   | lost(Loss)
 
 pub type Loss =
-  | escaped  // It stepped out of the bounds.
+  | escaped  // It stepped over an open edge.
   | blocked  // It was released onto a barrier, into the cluster or outside the bounds.
   | buried   // Another particle attached in its cell.
   | expired  // It used up its kind's lifetime.
 
 internal type World {
-  pub readonly bounds: Bounds,
+  pub readonly area: Area,
   pub readonly barriers: Set<Cell>,
   pub readonly cluster: Cluster,
   space: Space,
 }
   // No particle sits on a barrier or outside the bounds.
   claim every particle in @cluster.particles {
-    @bounds.has(particle.cell) and not @barriers.has(particle.cell)
+    @area.bounds.has(particle.cell) and not @barriers.has(particle.cell)
   }
 
   // The map of empty space misses nothing.
@@ -44,14 +45,14 @@ internal fn highest_level(setup: Setup) -> Level {
 
 // The setup has to have passed its check.
 internal fn World.new(setup: Setup) -> World {
-  claim result.bounds == setup.bounds
+  claim result.area.bounds == setup.bounds and result.area.edges == setup.edges
   claim every cell: Cell { result.barriers.has(cell) == setup.barriers.has(cell) }
   claim result.cluster.particles == planted(setup.seeds)
 
   var map = Space.new(highest_level(setup))
   for cell in setup.barriers { map.fill(cell) }
   var world = World {
-    bounds: setup.bounds,
+    area: Area { bounds: setup.bounds, edges: setup.edges },
     barriers: Set.of(setup.barriers),
     cluster: Cluster.new(),
     space: map,
@@ -88,13 +89,13 @@ pub spec fn planted(seeds: [Seed]) -> [Particle] {
 
 // Whether a particle could ever be in this cell.
 internal fn World.is_open(self, cell: Cell) -> Bool {
-  @bounds.has(cell) and not @barriers.has(cell)
+  @area.bounds.has(cell) and not @barriers.has(cell)
 }
 
 // Whether a particle could enter this cell now.
 internal fn World.is_free(self, cell: Cell) -> Bool {
   claim result
-    == (@bounds.has(cell)
+    == (@area.bounds.has(cell)
       and not @barriers.has(cell)
       and every particle in @cluster.particles { particle.cell != cell })
 
@@ -104,7 +105,7 @@ internal fn World.is_free(self, cell: Cell) -> Bool {
 internal fn World.add(edit self, particle: Particle) {
   proved require @is_open(particle.cell) and @cluster.can_add(particle)
   claim @cluster.particles == old @cluster.particles + [particle]
-  claim @bounds == old @bounds and identical(@barriers, old @barriers)
+  claim @area == old @area and identical(@barriers, old @barriers)
 
   @cluster.add(particle)
   @space.fill(particle.cell)
@@ -112,7 +113,7 @@ internal fn World.add(edit self, particle: Particle) {
 
 // Whether the square around the cell is inside the bounds, and holds no particle and no barrier.
 internal spec fn World.is_empty_around(self, cell: Cell, radius: Int) -> Bool {
-  @bounds.margin(cell) >= radius
+  @area.bounds.margin(cell) >= radius
     and (every particle in @cluster.particles { distance(cell, particle.cell) > radius })
     and every barrier in @barriers { distance(cell, barrier) > radius }
 }
@@ -143,6 +144,7 @@ internal fn World.next_move(
 ) -> Outcome {
   proved require @is_open(cell)
   proved require every chance in kind.sticks_to { 0.0 <= chance <= 1.0 }
+  spec heading = motion.step(u32(roll >> 32))
   claim match result {
     :stepped(to) => touches(cell, to) and @is_free(to)
     :jumped(to) =>
@@ -152,8 +154,8 @@ internal fn World.next_move(
       and touches(cell, @cluster.particles[parent].cell)
       and kind.sticks_to.get(@cluster.particles[parent].kind) is some(chance)
       and chance > 0.0
-    :bumped => @is_beside_solid(cell)
-    :lost(:escaped) => @bounds.is_edge(cell)
+    :bumped => @is_beside_solid(cell) or @area.meets(cell, heading, :wall)
+    :lost(:escaped) => @area.meets(cell, heading, :open)
     :lost(:buried) => true
     :lost(:blocked | :expired) => false
   }
@@ -163,7 +165,7 @@ internal fn World.next_move(
   claim if @is_sure_to_catch(cell, kind) { result is :attached(_) | :lost(:buried) }
 
   steering = u32(roll >> 32)
-  limit = min(motion.highest_level(), space.level_within(@bounds.margin(cell)))
+  limit = min(motion.highest_level(), space.level_within(@area.bounds.margin(cell)))
   clearance = @space.clearance(cell, limit, level)
   level = clearance else 0
   if level > 0 { return :jumped(motion.jump(cell, level, steering)) }
@@ -175,8 +177,12 @@ internal fn World.next_move(
     if @find_parent(cell, kind, roll) is some(parent) { return :attached(parent) }
   }
 
-  to = cell.neighbor(motion.step(steering))
-  if not @bounds.has(to) { return :lost(:escaped) }
+  side = motion.step(steering)
+  to = cell.neighbor(side)
+  if not @area.bounds.has(to) {
+    return if @area.edges.at(side) == :wall { :bumped } else { :lost(:escaped) }
+  }
+
   if is_crowded and not @is_free(to) { :bumped } else { :stepped(to) }
 }
 
