@@ -3,8 +3,9 @@
 import ./grid { Bounds, Cell, Side }
 
 pub type Edge =
-  | open  // A walker that steps over it is lost.
-  | wall  // It acts as a line of barriers just outside the bounds would.
+  | open     // A walker that steps over it is lost.
+  | wall     // It acts as a line of barriers just outside the bounds would.
+  | wrapped  // A seam joins it to the opposite edge, so that their cells share a side.
 
 pub data Edges { left: Edge = :open, top: Edge = :open, right: Edge = :open, bottom: Edge = :open }
 
@@ -17,7 +18,67 @@ pub fn Edges.at(self, side: Side) -> Edge {
   }
 }
 
+// With fewer cells across, one cell would be on two sides of another.
+internal const fewest_to_wrap = 3
+
+// One direction of an area, from the coordinate of its first cell to that of its last.
+internal data Axis { low: Int, high: Int, low_edge: Edge, high_edge: Edge }
+
+internal fn Axis.size(self) -> Int { @high - @low + 1 }
+
+internal fn Axis.wraps(self) -> Bool { @low_edge == :wrapped }
+
+// Whether a wrapped edge, if there is one, has a partner that's far enough away.
+fn Axis.is_sound(self) -> Bool {
+  if @wraps() {
+    @high_edge == :wrapped and @size() >= fewest_to_wrap
+  } else {
+    @high_edge != :wrapped
+  }
+}
+
+// How far apart two of its coordinates are, the short way around.
+spec fn Axis.gap(self, a: Int, b: Int) -> Int {
+  direct = (a - b).abs()
+  if @low_edge == :wrapped { min(direct, (@high - @low + 1 - direct).abs()) } else { direct }
+}
+
 internal data Area { bounds: Bounds, edges: Edges = Edges {} }
+  where x_axis_of(bounds, edges).is_sound() and y_axis_of(bounds, edges).is_sound()
+
+internal fn Area.x_axis(self) -> Axis { x_axis_of(@bounds, @edges) }
+internal fn Area.y_axis(self) -> Axis { y_axis_of(@bounds, @edges) }
+
+internal fn x_axis_of(bounds: Bounds, edges: Edges) -> Axis {
+  Axis { low: bounds.left, high: bounds.right, low_edge: edges.left, high_edge: edges.right }
+}
+
+internal fn y_axis_of(bounds: Bounds, edges: Edges) -> Axis {
+  Axis { low: bounds.top, high: bounds.bottom, low_edge: edges.top, high_edge: edges.bottom }
+}
+
+// Whether two cells share a side, which may be in a seam.
+pub spec fn Area.touches(self, a: Cell, b: Cell) -> Bool {
+  @x_axis().gap(a.x, b.x) + @y_axis().gap(a.y, b.y) == 1
+}
+
+// The radius of the smallest square around one cell that includes the other. It may cross seams.
+pub spec fn Area.distance(self, a: Cell, b: Cell) -> Int {
+  max(@x_axis().gap(a.x, b.x), @y_axis().gap(a.y, b.y))
+}
+
+// The cell on this side of one that's inside the bounds. Beyond an edge that isn't wrapped, it's
+// outside them.
+internal fn Area.neighbor(self, cell: Cell, side: Side) -> Cell {
+  claim if @bounds.has(cell) and @bounds.has(result) { @touches(cell, result) }
+  claim if @bounds.has(cell) {
+    @bounds.has(result) == not (@meets(cell, side, :open) or @meets(cell, side, :wall))
+  }
+
+  next = cell.neighbor(side)
+  if @bounds.has(next) or @edges.at(side) != :wrapped { return next }
+  Cell { x: next.x - side.dx * @x_axis().size(), y: next.y - side.dy * @y_axis().size() }
+}
 
 // Whether a step from the cell toward this side meets an edge of this sort.
 internal spec fn Area.meets(self, cell: Cell, side: Side, edge: Edge) -> Bool {

@@ -1,22 +1,29 @@
 // The cluster as a family tree. A particle is known by its position in the order of arrival.
 
+import ./area { Area }
 import ./dimension
-import ./grid { Cell, touches }
+import ./grid { Cell }
 
 // A seed has no parent, and arrived at time 0.
 pub data Particle { cell: Cell, kind: Size, parent: Size?, arrived: Int }
 
-pub type Cluster { pub readonly particles: List<Particle> = [], by_cell: Map<Cell, Size> = Map() }
+pub type Cluster {
+  internal readonly area: Area,
+  pub readonly particles: List<Particle> = [],
+  by_cell: Map<Cell, Size> = Map(),
+}
   // Every attached particle touches its recorded parent, which arrived earlier.
   claim every id, particle in @particles {
     if particle.parent is some(parent) {
       parent < id
-        and touches(particle.cell, @particles[parent].cell)
+        and @area.touches(particle.cell, @particles[parent].cell)
         and @particles[parent].arrived < particle.arrived
     } else {
       particle.arrived == 0
     }
   }
+
+  claim every particle in @particles { @area.bounds.has(particle.cell) }
 
   // No cell holds two.
   claim every a in 0..@particles.size {
@@ -26,10 +33,10 @@ pub type Cluster { pub readonly particles: List<Particle> = [], by_cell: Map<Cel
   claim every id, particle in @particles { @by_cell.get(particle.cell) == id }
   claim every cell, id in @by_cell { id < @particles.size and @particles[id].cell == cell }
 
-internal fn Cluster.new() -> Cluster {
-  claim result.particles.is_empty()
+internal fn Cluster.new(area: Area) -> Cluster {
+  claim result.area == area and result.particles.is_empty()
 
-  Cluster {}
+  Cluster { area }
 }
 
 // Returns the id of the particle in this cell, if there is one.
@@ -45,17 +52,18 @@ pub fn Cluster.at(self, cell: Cell) -> Size? {
 
 internal fn Cluster.add(edit self, particle: Particle) {
   proved require @can_add(particle)
-  claim @particles == old @particles + [particle]
+  claim @area == old @area and @particles == old @particles + [particle]
 
   @by_cell[particle.cell] = @particles.size
   @particles.push(particle)
 }
 
 internal spec fn Cluster.can_add(self, particle: Particle) -> Bool {
-  @at(particle.cell) is none
+  @area.bounds.has(particle.cell)
+    and @at(particle.cell) is none
     and if particle.parent is some(parent) {
       parent < @particles.size
-        and touches(particle.cell, @particles[parent].cell)
+        and @area.touches(particle.cell, @particles[parent].cell)
         and @particles[parent].arrived < particle.arrived
     } else {
       particle.arrived == 0

@@ -1,4 +1,4 @@
-import ./grid { Side }
+import ./grid { Bounds, Side }
 
 fn seed(x: Int, y: Int) -> Particle {
   Particle { cell: Cell { x, y }, kind: 0, parent: none, arrived: 0 }
@@ -6,7 +6,7 @@ fn seed(x: Int, y: Int) -> Particle {
 
 // Starts with two seeds, and adds each bud whose cell is still free.
 fn budded(buds: [(u8, Side)]) -> Cluster {
-  var cluster = Cluster.new()
+  var cluster = Cluster.new(Area { bounds: Bounds.square(1 << 30) })
   cluster.add(seed(0, 0))
   cluster.add(seed(3, 0))
   for turn, (pick, side) in buds {

@@ -1,7 +1,7 @@
 // A growing cluster, with the walkers that are on their way to it.
 
 import ./cluster { Cluster, Particle }
-import ./grid { Cell, distance, touches }
+import ./grid { Cell, distance }
 import ./motion { Motion }
 import ./setup { Kind, Setup, SetupError }
 import ./sources { Sources }
@@ -312,7 +312,7 @@ pub fn Growth.advance(edit self, roll: u64) -> Move? uses nothing {
   }
 
   claim if result is some(move) and move.outcome is :stepped(to) {
-    touches(move.from, to) and @world.is_free(to)
+    @world.area.touches(move.from, to) and @world.is_free(to)
   }
 
   // A long jump never passes through the cluster or a barrier, whatever path it stands for.

@@ -1,7 +1,7 @@
 // What a user supplies to grow a cluster, and the checks on it.
 
-import ./area { Edges }
-import ./grid { Bounds, Cell }
+import ./area { Axis, Edges, fewest_to_wrap }
+import ./grid { Bounds, Cell, Side }
 
 // Bounds may reach this far from (0, 0), which keeps all arithmetic on cells exact.
 internal const max_coordinate = 1 << 30
@@ -57,6 +57,8 @@ pub type SetupError =
   | wrong_number_of_chances(Size)
   | not_a_chance(Size)
   | drift_too_strong(Size)
+  | wrapped_alone(Side)
+  | too_narrow_to_wrap(Side)
 
 SetupError is Shown {
   fn text(self) -> Text {
@@ -72,6 +74,9 @@ SetupError is Shown {
       :wrong_number_of_chances(kind) => "kind {kind} needs one sticking chance for each kind"
       :not_a_chance(kind) => "kind {kind} has a sticking chance that isn't from 0 to 1"
       :drift_too_strong(kind) => "kind {kind} needs a drift whose |x| + |y| is at most 1"
+      :wrapped_alone(side) => "the {side.name} edge is wrapped, and the opposite edge isn't"
+      :too_narrow_to_wrap(side) =>
+        "the {side.name} edge is wrapped, with fewer than {fewest_to_wrap} cells across"
     }
   }
 }
@@ -82,6 +87,7 @@ pub spec fn Setup.is_valid(self) -> Bool {
   (every edge in edges { edge.abs() <= 1 << 30 })
     and (every kind in @kinds { kind.is_valid(@kinds.size) })
     and (every cell in @barriers { @bounds.has(cell) })
+    and @has_valid_edges()
     and @has_valid_seeds()
     and @has_valid_sources()
 }
@@ -90,6 +96,13 @@ internal spec fn Kind.is_valid(self, kind_count: Int) -> Bool {
   @sticks_to.size == kind_count
     and (every chance in @sticks_to { 0.0 <= chance <= 1.0 })
     and @drift.x.abs() + @drift.y.abs() <= 1.0
+}
+
+spec fn Setup.has_valid_edges(self) -> Bool {
+  (@edges.left == :wrapped) == (@edges.right == :wrapped)
+    and (@edges.top == :wrapped) == (@edges.bottom == :wrapped)
+    and (if @edges.left == :wrapped { @bounds.right - @bounds.left >= 2 })
+    and if @edges.top == :wrapped { @bounds.bottom - @bounds.top >= 2 }
 }
 
 spec fn Setup.has_valid_seeds(self) -> Bool {
@@ -120,6 +133,8 @@ internal fn Setup.check(self) fails SetupError {
     if not -max_coordinate <= edge <= max_coordinate { fail :bounds_too_large }
   }
 
+  check_axis(area.x_axis_of(@bounds, @edges), :left, :right)
+  check_axis(area.y_axis_of(@bounds, @edges), :top, :bottom)
   for id, kind in @kinds {
     if kind.sticks_to.size != @kinds.size { fail :wrong_number_of_chances(id) }
     if not kind.sticks_to.all(chance => 0.0 <= chance <= 1.0) { fail :not_a_chance(id) }
@@ -130,6 +145,12 @@ internal fn Setup.check(self) fails SetupError {
   for cell in @barriers { @check_inside(cell) }
   @check_seeds()
   @check_sources()
+}
+
+fn check_axis(axis: Axis, low_side: Side, high_side: Side) fails SetupError {
+  if axis.low_edge == :wrapped and axis.high_edge != :wrapped { fail :wrapped_alone(low_side) }
+  if axis.high_edge == :wrapped and axis.low_edge != :wrapped { fail :wrapped_alone(high_side) }
+  if axis.wraps() and axis.size() < fewest_to_wrap { fail :too_narrow_to_wrap(low_side) }
 }
 
 fn Setup.check_seeds(self) fails SetupError {

@@ -76,3 +76,39 @@ test "an error names the kind that is at fault" {
 test "an error says where the fault is" {
   expect "{SetupError.outside_bounds(outside)}" == "(11, 0) is outside the bounds"
 }
+
+const sideways = Edges { left: :wrapped, right: :wrapped }
+const upright = Edges { top: :wrapped, bottom: :wrapped }
+
+test "a wrapped edge needs its opposite to be wrapped too" {
+  (edges, side) = each(
+    (Edges { left: :wrapped, right: :wall }, Side.left),
+    (Edges { right: :wrapped }, Side.right),
+    (Edges { ..sideways, top: :wrapped }, Side.top),
+    (Edges { top: :wall, bottom: :wrapped }, Side.bottom),
+  )
+
+  expect Setup { ..basic(), edges }.check() fails :wrapped_alone(side)
+}
+
+fn sized(width: Int, height: Int, edges: Edges) -> Setup {
+  Setup {
+    ..basic(),
+    bounds: Bounds { left: 0, top: 0, right: width - 1, bottom: height - 1 },
+    edges,
+  }
+}
+
+test "a wrapped direction is at least 3 cells across" {
+  expect sized(2, 9, sideways).check() fails :too_narrow_to_wrap(:left)
+  expect sized(9, 2, upright).check() fails :too_narrow_to_wrap(:top)
+  expect sized(3, 1, sideways).check() succeeds
+  expect sized(1, 3, upright).check() succeeds
+}
+
+test "an error says which edge is at fault" {
+  expect "{SetupError.wrapped_alone(:top)}"
+    == "the top edge is wrapped, and the opposite edge isn't"
+  expect "{SetupError.too_narrow_to_wrap(:left)}"
+    == "the left edge is wrapped, with fewer than 3 cells across"
+}

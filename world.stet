@@ -1,11 +1,12 @@
 // Everything that stands still, and the rules for what it does to a walker.
 
 import ./area { Area }
+import ./chart { Chart }
 import ./cluster { Cluster, Particle }
-import ./grid { Bounds, Cell, Side, distance, touches }
+import ./grid { Bounds, Cell, Side, distance }
 import ./motion { Motion }
 import ./setup { Kind, Seed, Setup }
-import ./space { Level, Space }
+import ./space { Level }
 import ./sticking
 
 // What happens to a walker in one move.
@@ -26,16 +27,18 @@ internal type World {
   pub readonly area: Area,
   pub readonly barriers: Set<Cell>,
   pub readonly cluster: Cluster,
-  space: Space,
+  chart: Chart,
 }
+  claim @cluster.area == @area and @chart.area == @area
+
   // No particle sits on a barrier or outside the bounds.
   claim every particle in @cluster.particles {
     @area.bounds.has(particle.cell) and not @barriers.has(particle.cell)
   }
 
   // The map of empty space misses nothing.
-  claim every particle in @cluster.particles { @space.is_solid(particle.cell) }
-  claim every barrier in @barriers { @space.is_solid(barrier) }
+  claim every particle in @cluster.particles { @chart.is_solid(particle.cell) }
+  claim every barrier in @barriers { @area.bounds.has(barrier) and @chart.is_solid(barrier) }
 
 // The level of the longest jump that the setup has any use for.
 internal fn highest_level(setup: Setup) -> Level {
@@ -45,17 +48,19 @@ internal fn highest_level(setup: Setup) -> Level {
 
 // The setup has to have passed its check.
 internal fn World.new(setup: Setup) -> World {
+  proved require every cell in setup.barriers { setup.bounds.has(cell) }
   claim result.area.bounds == setup.bounds and result.area.edges == setup.edges
   claim every cell: Cell { result.barriers.has(cell) == setup.barriers.has(cell) }
   claim result.cluster.particles == planted(setup.seeds)
 
-  var map = Space.new(highest_level(setup))
+  whole = Area { bounds: setup.bounds, edges: setup.edges }
+  var map = Chart.new(whole, setup.seeds[0].cell, highest_level(setup))
   for cell in setup.barriers { map.fill(cell) }
   var world = World {
-    area: Area { bounds: setup.bounds, edges: setup.edges },
+    area: whole,
     barriers: Set.of(setup.barriers),
-    cluster: Cluster.new(),
-    space: map,
+    cluster: Cluster.new(whole),
+    chart: map,
   }
 
   for seed in setup.seeds {
@@ -108,27 +113,27 @@ internal fn World.add(edit self, particle: Particle) {
   claim @area == old @area and identical(@barriers, old @barriers)
 
   @cluster.add(particle)
-  @space.fill(particle.cell)
+  @chart.fill(particle.cell)
 }
 
 // Whether the square around the cell is inside the bounds, and holds no particle and no barrier.
 internal spec fn World.is_empty_around(self, cell: Cell, radius: Int) -> Bool {
   @area.bounds.margin(cell) >= radius
-    and (every particle in @cluster.particles { distance(cell, particle.cell) > radius })
-    and every barrier in @barriers { distance(cell, barrier) > radius }
+    and (every particle in @cluster.particles { @area.distance(cell, particle.cell) > radius })
+    and every barrier in @barriers { @area.distance(cell, barrier) > radius }
 }
 
 // Whether a particle beside the cell has a chance of 1 of catching a walker of this kind.
 internal spec fn World.is_sure_to_catch(self, cell: Cell, kind: Kind) -> Bool {
   any particle in @cluster.particles {
-    touches(cell, particle.cell) and kind.sticks_to.get(particle.kind) == 1.0
+    @area.touches(cell, particle.cell) and kind.sticks_to.get(particle.kind) == 1.0
   }
 }
 
 // Whether a barrier or a particle shares a side with the cell.
 internal spec fn World.is_beside_solid(self, cell: Cell) -> Bool {
-  (any barrier in @barriers { touches(cell, barrier) })
-    or any particle in @cluster.particles { touches(cell, particle.cell) }
+  (any barrier in @barriers { @area.touches(cell, barrier) })
+    or any particle in @cluster.particles { @area.touches(cell, particle.cell) }
 }
 
 // Decides the next move of a walker in this cell. The roll's low half decides whether it sticks.
@@ -146,12 +151,12 @@ internal fn World.next_move(
   proved require every chance in kind.sticks_to { 0.0 <= chance <= 1.0 }
   spec heading = motion.step(u32(roll >> 32))
   claim match result {
-    :stepped(to) => touches(cell, to) and @is_free(to)
+    :stepped(to) => @area.touches(cell, to) and @is_free(to)
     :jumped(to) =>
       distance(cell, to) >= 2 and @is_empty_around(cell, distance(cell, to)) and @is_free(to)
     :attached(parent) => @cluster.at(cell) is none
       and parent < @cluster.particles.size
-      and touches(cell, @cluster.particles[parent].cell)
+      and @area.touches(cell, @cluster.particles[parent].cell)
       and kind.sticks_to.get(@cluster.particles[parent].kind) is some(chance)
       and chance > 0.0
     :bumped => @is_beside_solid(cell) or @area.meets(cell, heading, :wall)
@@ -166,7 +171,7 @@ internal fn World.next_move(
 
   steering = u32(roll >> 32)
   limit = min(motion.highest_level(), space.level_within(@area.bounds.margin(cell)))
-  clearance = @space.clearance(cell, limit, level)
+  clearance = @chart.clearance(cell, limit, level)
   level = clearance else 0
   if level > 0 { return :jumped(motion.jump(cell, level, steering)) }
 
@@ -178,7 +183,7 @@ internal fn World.next_move(
   }
 
   side = motion.step(steering)
-  to = cell.neighbor(side)
+  to = @area.neighbor(cell, side)
   if not @area.bounds.has(to) {
     return if @area.edges.at(side) == :wall { :bumped } else { :lost(:escaped) }
   }
@@ -189,10 +194,11 @@ internal fn World.next_move(
 // Gives each particle beside the cell its own chance to catch the walker, and returns one of those
 // that do.
 fn World.find_parent(self, cell: Cell, kind: Kind, roll: u64) -> Size? {
+  proved require @area.bounds.has(cell)
   proved require every chance in kind.sticks_to { 0.0 <= chance <= 1.0 }
   claim if result is some(parent) {
     parent < @cluster.particles.size
-      and touches(cell, @cluster.particles[parent].cell)
+      and @area.touches(cell, @cluster.particles[parent].cell)
       and kind.sticks_to.get(@cluster.particles[parent].kind) is some(chance)
       and chance > 0.0
   }
@@ -201,10 +207,10 @@ fn World.find_parent(self, cell: Cell, kind: Kind, roll: u64) -> Size? {
 
   var chances = [0.0; 4]
   for side in Side.all {
-    chances[Int(side)] = @chance_of_catching(cell.neighbor(side), kind)
+    chances[Int(side)] = @chance_of_catching(@area.neighbor(cell, side), kind)
   }
 
-  @cluster.at(cell.neighbor(try sticking.parent_side(chances, roll)))
+  @cluster.at(@area.neighbor(cell, try sticking.parent_side(chances, roll)))
 }
 
 // The chance that what's in this cell catches a walker of this kind that's beside it.

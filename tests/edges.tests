@@ -34,13 +34,22 @@ test "a walker bumps against a wall until it expires" {
     == [:stepped(cell(9, 0)), :bumped, :bumped, :bumped, :bumped, :lost(:expired)]
 }
 
-test "in a corner, only the edge that a walker steps toward counts" (edges: Edges) {
-  for (start, sides) in [(cell(0, 0), [Side.left, :top]), (cell(9, 9), [Side.right, :bottom])] {
-    ahead = if start.x == 0 { [edges.left, edges.top] } else { [edges.right, edges.bottom] }
-    for i, side in sides {
-      expected: Outcome = if ahead[i] == :wall { :bumped } else { :lost(:escaped) }
-      expect walk(windy(edges, side), start)[0] == expected
-    }
+test "in a corner, only the edge that a walker steps toward counts" {
+  edges = Edges {
+    left: each(:open, :wall),
+    top: each(:open, :wall),
+    right: each(:open, :wall),
+    bottom: each(:open, :wall),
+  }
+
+  for (start, side, edge) in [
+    (cell(0, 0), Side.left, edges.left),
+    (cell(0, 0), Side.top, edges.top),
+    (cell(9, 9), Side.right, edges.right),
+    (cell(9, 9), Side.bottom, edges.bottom),
+  ] {
+    expected: Outcome = if edge == :wall { :bumped } else { :lost(:escaped) }
+    expect walk(windy(edges, side), start)[0] == expected
   }
 }
 
@@ -64,4 +73,62 @@ fn grown(setup: Setup, seed: Int) -> List<Particle> {
   var growth = Growth.new(setup), rng = random.new(seed)
   growth.grow(6, () => rng.next())
   growth.cluster().particles
+}
+
+const sideways = Edges { left: :wrapped, right: :wrapped }
+const both_ways = Edges { ..sideways, top: :wrapped, bottom: :wrapped }
+
+test "a walker steps across a seam, and carries on" {
+  steps = [9, 0, 1, 2, 3].map(x => Outcome.stepped(cell(x, 0)))
+  expect walk(windy(sideways), cell(8, 0)) == steps + [:lost(:expired)]
+}
+
+test "both directions may wrap, and a seam can be crossed either way" {
+  expect walk(windy(both_ways, :left), cell(0, 0))[0] == :stepped(cell(9, 0))
+  expect walk(windy(both_ways, :top), cell(0, 0))[0] == :stepped(cell(0, 9))
+  expect walk(windy(both_ways, :right), cell(9, 9))[0] == :stepped(cell(0, 9))
+  expect walk(windy(both_ways, :bottom), cell(9, 9))[0] == :stepped(cell(9, 0))
+  expect walk(windy(sideways, :top), cell(0, 0))[0] == :lost(:escaped)
+}
+
+test "a barrier across a seam stops a walker as a wall does" {
+  expect walk(Setup { ..windy(sideways), barriers: [cell(0, 0)] }, cell(8, 0))
+    == walk(windy(Edges { right: :wall }), cell(8, 0))
+}
+
+test "a release outside the bounds is blocked, even beyond a seam" {
+  var growth = Growth.new(Setup { ..windy(both_ways), sources: [Source { place: :ring(5) }] })
+  growth.release_at(cell(10, 0))
+  growth.release(0)  // This is the ring's rightmost cell, (10, 9).
+  expect growth.losses == frost.Losses { blocked: 2 }
+}
+
+// The growth after a walker has made one move from (9, 5).
+fn after_one_move(edges: Edges, seeds: [Cell], roll: u64) -> Growth {
+  bounds = Bounds { left: 0, top: 0, right: 9, bottom: 9 }
+  var growth = Growth.new(Setup { bounds, edges, seeds: seeds.map(at => Seed { cell: at }) })
+  growth.release_at(cell(9, 5))
+  _ = growth.advance(roll)
+  growth
+}
+
+test "a seed catches a walker across a seam" (roll: u64) {
+  cluster = after_one_move(sideways, [cell(0, 5)], roll).cluster()
+  expect cluster.particles[1] == Particle { cell: cell(9, 5), kind: 0, parent: 0, arrived: 1 }
+}
+
+// Of 24 evenly spread rolls, how many give the walker to the seed at (0, 5) and to that at (8, 5).
+fn children(edges: Edges) -> List<Int> {
+  var counts = List.filled(2, 0)
+  for high in 0..24 {
+    growth = after_one_move(edges, [cell(0, 5), cell(8, 5)], u64(((2 * high + 1) << 32) / 48) << 32)
+    if growth.cluster().particles[2].parent is some(parent) { counts[parent] += 1 }
+  }
+
+  counts
+}
+
+test "a neighbor across a seam is as likely a parent as any, and there's none across a wall" {
+  expect children(sideways) == [12, 12]
+  expect children(Edges { left: :wall, right: :wall }) == [0, 24]
 }
