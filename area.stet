@@ -89,3 +89,10 @@ internal spec fn Area.meets(self, cell: Cell, side: Side, edge: Edge) -> Bool {
     :bottom => cell.y == @bounds.bottom
   }
 }
+
+// The side of one cell on which it touches another.
+internal fn Area.side_toward(self, from: Cell, to: Cell) -> Side {
+  claim @neighbor(from, result) == to
+
+  Side.all.first_where(side => @neighbor(from, side) == to) else panic("the cells touch")
+}

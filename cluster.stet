@@ -2,7 +2,7 @@
 
 import ./area { Area }
 import ./dimension
-import ./grid { Cell }
+import ./grid { Cell, Side }
 
 // A seed has no parent, and arrived at time 0.
 pub data Particle { cell: Cell, kind: Size, parent: Size?, arrived: Int }
@@ -132,18 +132,54 @@ pub fn Cluster.roots(self) -> List<Size> {
   roots
 }
 
+// For each particle, where it would be if its tree were laid out in one piece, with no seams. A
+// seed's position is its cell. Any other's may be outside the bounds.
+pub fn Cluster.unrolled(self) -> List<Cell> {
+  claim result.size == @particles.size
+  claim every id, position in result {
+    if @particles[id].parent is some(parent) {
+      any side: Side {
+        @particles[id].cell == @area.neighbor(@particles[parent].cell, side)
+          and position == result[parent].neighbor(side)
+      }
+    } else {
+      position == @particles[id].cell
+    }
+  }
+
+  // Without a seam, unrolling moves nothing.
+  claim if not @area.x_axis().wraps() and not @area.y_axis().wraps() {
+    every id, position in result { position == @particles[id].cell }
+  }
+
+  var positions = List<Cell>()
+  for particle in @particles {
+    positions.push(
+      if particle.parent is some(parent) {
+        positions[parent].neighbor(@area.side_toward(@particles[parent].cell, particle.cell))
+      } else {
+        particle.cell
+      }
+    )
+  }
+
+  positions
+}
+
 // Estimates the fractal dimension of the largest tree, from how its radius grew with its size: 1
 // for a needle, 2 for a solid patch and about 1.7 for classic frost. A fit below 1 is given as 1,
 // and one above 2 and up to 2.5 as 2. It's none if the fit is above 2.5, or if that tree has fewer
 // than 128 particles or didn't spread as it grew. Barriers or a crowd can make it too high.
+// The tree is measured unrolled, so a seam doesn't tear it.
 pub fn Cluster.fractal_dimension(self) -> F64? {
   // No connected shape on a flat grid has any other dimension.
   claim if result is some(found) { 1.0 <= found <= 2.0 }
 
   largest = try @branch_sizes().find_max_by(size => size)
+  positions = @unrolled()
   var cells = List<Cell>()
   for id, root in @roots() {
-    if root == largest { cells.push(@particles[id].cell) }
+    if root == largest { cells.push(positions[id]) }
   }
 
   dimension.estimate(cells)
