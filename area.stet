@@ -1,6 +1,6 @@
 // The bounds together with their edges, which decide what lies beyond the last cell.
 
-import ./grid { Bounds, Cell, Side }
+import ./grid { Bounds, Cell, Side, distance }
 
 pub type Edge =
   | open     // A walker that steps over it is lost.
@@ -41,6 +41,34 @@ fn Axis.is_sound(self) -> Bool {
 spec fn Axis.gap(self, a: Int, b: Int) -> Int {
   direct = (a - b).abs()
   if @low_edge == :wrapped { min(direct, (@high - @low + 1 - direct).abs()) } else { direct }
+}
+
+// How far a jump from this coordinate may reach before an edge stops it.
+fn Axis.room(self, at: Int, drift: F64) -> Int {
+  below = if stops_jumps(@low_edge, drift) { at - @low } else { Int.max_value() }
+  above = if stops_jumps(@high_edge, drift) { @high - at } else { Int.max_value() }
+  min(below, above)
+}
+
+// A walk that bumps against a wall is a free walk, with the part beyond the wall mirrored back. But
+// the mirror would turn a drift around, so that only holds if there's none along this axis.
+fn stops_jumps(edge: Edge, drift: F64) -> Bool {
+  match edge {
+    :open => true
+    :wall => drift != 0.0
+    :wrapped => false
+  }
+}
+
+// Carries a coordinate around the seam, or mirrors it in the walls, as often as it takes.
+fn Axis.fold(self, at: Int) -> Int {
+  require @low <= @high
+  claim @low <= result <= @high
+  claim every from in @low..=@high { @gap(from, result) <= (from - at).abs() }
+
+  if @wraps() { return @low + (at - @low).floor_mod(@size()) }
+  offset = (at - @low).floor_mod(2 * @size())
+  @low + min(offset, 2 * @size() - 1 - offset)
 }
 
 internal data Area { bounds: Bounds, edges: Edges = Edges {} }
@@ -95,4 +123,30 @@ internal fn Area.side_toward(self, from: Cell, to: Cell) -> Side {
   claim @neighbor(from, result) == to
 
   Side.all.first_where(side => @neighbor(from, side) == to) else panic("the cells touch")
+}
+
+// Whether the square around the cell crosses no open edge.
+pub spec fn Area.encloses(self, cell: Cell, radius: Int) -> Bool {
+  (if @edges.left == :open { cell.x - radius >= @bounds.left })
+    and (if @edges.right == :open { cell.x + radius <= @bounds.right })
+    and (if @edges.top == :open { cell.y - radius >= @bounds.top })
+    and if @edges.bottom == :open { cell.y + radius <= @bounds.bottom }
+}
+
+// The radius of the longest jump from the cell that the edges allow a walker with this drift.
+internal fn Area.room(self, cell: Cell, drift_x: F64, drift_y: F64) -> Int {
+  claim @encloses(cell, result)
+
+  min(@x_axis().room(cell.x, drift_x), @y_axis().room(cell.y, drift_y))
+}
+
+// Where a jump ends, if it would have landed on this cell with no seams and no walls.
+internal fn Area.fold(self, landing: Cell) -> Cell {
+  claim @bounds.has(result) and if @bounds.has(landing) { result == landing }
+  claim every from: Cell {
+    if @bounds.has(from) { @distance(from, result) <= distance(from, landing) }
+  }
+
+  if @bounds.has(landing) { return landing }
+  Cell { x: @x_axis().fold(landing.x), y: @y_axis().fold(landing.y) }
 }

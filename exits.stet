@@ -10,7 +10,7 @@ import ./setup { Drift }
 
 // A square up to this radius can be left at any cell of its edge. A larger one has as many exits as
 // this one, evenly spaced, so that its table stays small.
-const finest_radius = 256
+internal const finest_radius = 256
 
 // A square's series has as many terms as its radius, but those after these are below 1e-15 of the
 // first.

@@ -1,7 +1,7 @@
 // A growing cluster, with the walkers that are on their way to it.
 
 import ./cluster { Cluster, Particle }
-import ./grid { Cell, distance }
+import ./grid { Cell }
 import ./motion { Motion }
 import ./setup { Kind, Setup, SetupError }
 import ./sources { Sources }
@@ -317,7 +317,7 @@ pub fn Growth.advance(edit self, roll: u64) -> Move? uses nothing {
 
   // A long jump never passes through the cluster or a barrier, whatever path it stands for.
   claim if result is some(move) and move.outcome is :jumped(to) {
-    @world.is_empty_around(move.from, distance(move.from, to)) and distance(move.from, to) >= 2
+    any radius: Int { @world.is_safe_jump(move.from, to, radius) }
   }
 
   // A walker never attaches to a kind for which its chance is 0.

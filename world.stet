@@ -1,8 +1,9 @@
 // Everything that stands still, and the rules for what it does to a walker.
 
-import ./area { Area }
+import ./area { Area, Edges }
 import ./chart { Chart }
 import ./cluster { Cluster, Particle }
+import ./exits { finest_radius }
 import ./grid { Bounds, Cell, Side, distance }
 import ./motion { Motion }
 import ./setup { Kind, Seed, Setup }
@@ -43,7 +44,14 @@ internal type World {
 // The level of the longest jump that the setup has any use for.
 internal fn highest_level(setup: Setup) -> Level {
   Bounds { left, top, right, bottom } = setup.bounds
-  if setup.long_jumps { space.level_within(min(right - left, bottom - top) / 2) } else { 0 }
+  if not setup.long_jumps { return 0 }
+  fitting = min(right - left, bottom - top) / 2
+  if setup.edges == Edges {} { return space.level_within(fitting) }
+
+  // A square that's wider than the bounds can fold into them, but only if every cell of its edge is
+  // an exit. Evenly spaced exits could all fold onto a few columns.
+  folding = min(max(right - left, bottom - top), finest_radius)
+  space.level_within(max(fitting, folding))
 }
 
 // The setup has to have passed its check.
@@ -116,11 +124,22 @@ internal fn World.add(edit self, particle: Particle) {
   @chart.fill(particle.cell)
 }
 
-// Whether the square around the cell is inside the bounds, and holds no particle and no barrier.
+// Whether the square around the cell crosses no open edge, and holds no particle and no barrier on
+// either side of a seam.
 internal spec fn World.is_empty_around(self, cell: Cell, radius: Int) -> Bool {
-  @area.bounds.margin(cell) >= radius
+  @area.encloses(cell, radius)
     and (every particle in @cluster.particles { @area.distance(cell, particle.cell) > radius })
     and every barrier in @barriers { @area.distance(cell, barrier) > radius }
+}
+
+// Whether a jump between these cells stands for a walk in the empty square of this radius. It ends
+// on the square's edge, unless a seam or a wall has folded that inward.
+internal spec fn World.is_safe_jump(self, from: Cell, to: Cell, radius: Int) -> Bool {
+  radius >= 2
+    and @is_empty_around(from, radius)
+    and @is_free(to)
+    and @area.distance(from, to) <= radius
+    and if @area.bounds.margin(from) >= radius { distance(from, to) == radius }
 }
 
 // Whether a particle beside the cell has a chance of 1 of catching a walker of this kind.
@@ -152,8 +171,7 @@ internal fn World.next_move(
   spec heading = motion.step(u32(roll >> 32))
   claim match result {
     :stepped(to) => @area.touches(cell, to) and @is_free(to)
-    :jumped(to) =>
-      distance(cell, to) >= 2 and @is_empty_around(cell, distance(cell, to)) and @is_free(to)
+    :jumped(to) => @is_safe_jump(cell, to, 1 << level)
     :attached(parent) => @cluster.at(cell) is none
       and parent < @cluster.particles.size
       and @area.touches(cell, @cluster.particles[parent].cell)
@@ -170,10 +188,13 @@ internal fn World.next_move(
   claim if @is_sure_to_catch(cell, kind) { result is :attached(_) | :lost(:buried) }
 
   steering = u32(roll >> 32)
-  limit = min(motion.highest_level(), space.level_within(@area.bounds.margin(cell)))
+  room = @area.room(cell, kind.drift.x, kind.drift.y)
+  limit = min(motion.highest_level(), space.level_within(room))
   clearance = @chart.clearance(cell, limit, level)
   level = clearance else 0
-  if level > 0 { return :jumped(motion.jump(cell, level, steering)) }
+  if level > 0 {
+    return :jumped(@area.fold(motion.jump(cell, level, steering)))
+  }
 
   // The map saves looking at the cells themselves, unless something solid is right here.
   is_crowded = clearance is none

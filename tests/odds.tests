@@ -1,7 +1,7 @@
 // Compares where real walkers end up with a plain model that has no jumps, no map and no random
 // numbers. The model pours one walker's worth of chance over the grid, a step at a time.
 
-import frost { Bounds, Cell, Drift, Growth, Kind, Particle, Seed, Setup, Source }
+import frost { Bounds, Cell, Drift, Edge, Edges, Growth, Kind, Particle, Seed, Setup, Source }
 import random
 
 const size = 40
@@ -27,6 +27,24 @@ fn scene(drift: Drift, long_jumps: Bool) -> Setup {
   }
 }
 
+// The scene with these edges, slid so that its seeds lie along the right and bottom ones.
+fn enclosed(edges: Edges, drift: Drift, long_jumps: Bool) -> Setup {
+  setup = scene(drift, long_jumps)
+  Setup {
+    ..setup,
+    edges,
+    seeds: setup.seeds.map(seed => Seed { ..seed, cell: slid(seed.cell) }),
+    barriers: setup.barriers.map(slid),
+  }
+}
+
+fn slid(cell: Cell) -> Cell { Cell { x: cell.x + 9, y: cell.y + 10 } }
+
+// The row or column that's reached, where 0 and size + 1 stand for what's beyond an unwrapped edge.
+fn around(at: Int, edge: Edge) -> Int {
+  if edge == :wrapped { (at + size - 1) % size + 1 } else { at }
+}
+
 // The scene after 60 particles of both kinds have attached, with nothing left walking.
 fn grown(setup: Setup) -> Growth {
   var growth = Growth.new(setup), rng = random.new(2)
@@ -47,6 +65,12 @@ fn expected_ends(setup: Setup, particles: [Particle]) -> Map<End, F64> {
 
   var is_solid = square(false), miss = square(1.0)
   for cell in setup.barriers { is_solid[cell.x][cell.y] = true }
+  Edges { left, top, right, bottom } = setup.edges
+  for along in 1..=size {
+    (is_solid[0][along], is_solid[size + 1][along]) = (left == :wall, right == :wall)
+    (is_solid[along][0], is_solid[along][size + 1]) = (top == :wall, bottom == :wall)
+  }
+
   for Particle { cell, kind, .. } in particles {
     is_solid[cell.x][cell.y] = true
     miss[cell.x][cell.y] = 1.0 - sticks_to[kind]
@@ -61,14 +85,15 @@ fn expected_ends(setup: Setup, particles: [Particle]) -> Map<End, F64> {
         var walking = replace(edit held[x][y], 0.0)
         if walking == 0.0 { continue }
         visits[x][y] += walking
-        for (dx, dy, _) in steps { walking *= miss[x + dx][y + dy] }
+        for (dx, dy, _) in steps { walking *= miss[around(x + dx, left)][around(y + dy, top)] }
         for (dx, dy, chance) in steps {
-          if not (1 <= x + dx <= size and 1 <= y + dy <= size) {
-            ends.get_or_insert(End { cell: Cell { x, y }, parent: none }, 0.0) += walking * chance
-          } else if is_solid[x + dx][y + dy] {
+          (to_x, to_y) = (around(x + dx, left), around(y + dy, top))
+          if is_solid[to_x][to_y] {
             held[x][y] += walking * chance
+          } else if 1 <= to_x <= size and 1 <= to_y <= size {
+            held[to_x][to_y] += walking * chance
           } else {
-            held[x + dx][y + dy] += walking * chance
+            ends.get_or_insert(End { cell: Cell { x, y }, parent: none }, 0.0) += walking * chance
           }
         }
       }
@@ -77,10 +102,11 @@ fn expected_ends(setup: Setup, particles: [Particle]) -> Map<End, F64> {
 
   for parent, particle in particles {
     for (dx, dy, _) in steps {
-      (x, y) = (particle.cell.x - dx, particle.cell.y - dy)
+      (x, y) = (around(particle.cell.x - dx, left), around(particle.cell.y - dy, top))
       if visits[x][y] == 0.0 { continue }
 
-      rivals = [miss[x - dx][y - dy], miss[x + dy][y + dx], miss[x - dy][y - dx]]
+      others = [(x - dx, y - dy), (x + dy, y + dx), (x - dy, y - dx)]
+      rivals = others.map(((at_x, at_y)) => miss[around(at_x, left)][around(at_y, top)])
       ends[End { cell: Cell { x, y }, parent }] =
         visits[x][y] * sticks_to[particle.kind] * share(rivals, catchers: 1)
     }
@@ -156,6 +182,20 @@ test "they do so around a cluster that has grown, too" {
   set_time_limit(120s)
   drift = each(Drift {}, Drift { x: 0.06, y: 0.03 }, Drift { x: 0.3, y: 0.35 })
   setup = scene(drift, long_jumps: each(true, false))
+  expect_same_as_model(setup, grown(setup))
+}
+
+test "they do so among walls and seams, with a drift along them or across them" {
+  set_time_limit(120s)
+  edges = each(
+    Edges { left: :wall, top: :wall, right: :wall, bottom: :wall },
+    Edges { left: :wrapped, top: :wrapped, right: :wrapped, bottom: :wrapped },
+    Edges { left: :wall, top: :wrapped, bottom: :wrapped },
+    Edges { left: :wrapped, top: :wall, right: :wrapped },
+  )
+
+  drift = each(Drift {}, Drift { x: -0.03 }, Drift { y: 0.06 })
+  setup = enclosed(edges, drift, long_jumps: true)
   expect_same_as_model(setup, grown(setup))
 }
 

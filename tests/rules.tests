@@ -1,6 +1,6 @@
 // Watches every move in generated scenes, and checks the rules against a record of its own.
 
-import frost { Bounds, Cell, Drift, Growth, Kind, Particle, Seed, Setup, Source }
+import frost { Bounds, Cell, Drift, Edge, Edges, Growth, Kind, Particle, Seed, Setup, Source }
 import random
 
 type Coordinate = Int where -24 <= it <= 24
@@ -11,7 +11,15 @@ type Walls = List<(Spot, Spot)> where it.size <= 3
 
 data Spot { x: Coordinate, y: Coordinate }
 data Habits { sticking: (Quarters, Quarters), lean: (Lean, Lean) }
-data Scene { seeds: (Spot, Spot), walls: Walls, spout: Spot, habits: (Habits, Habits) }
+
+data Scene {
+  seeds: (Spot, Spot),
+  walls: Walls,
+  spout: Spot,
+  habits: (Habits, Habits),
+  sides: (Edge, Edge),
+  ends: (Edge, Edge),
+}
 
 fn Spot.cell(self) -> Cell { Cell { x: @x, y: @y } }
 
@@ -23,12 +31,20 @@ fn Habits.kind(self) -> Kind {
   }
 }
 
+// Wraps both of two opposite edges, if either is wrapped.
+fn paired(edges: (Edge, Edge)) -> (Edge, Edge) {
+  if edges.0 == :wrapped or edges.1 == :wrapped { (:wrapped, :wrapped) } else { edges }
+}
+
 fn Scene.setup(self) -> Setup {
+  (left, right) = paired(@sides)
+  (top, bottom) = paired(@ends)
   var seeds: List<Seed> = [Seed { cell: @seeds.0.cell() }]
   if @seeds.1 != @seeds.0 { seeds.push(Seed { cell: @seeds.1.cell(), kind: 1 }) }
   walls = @walls.flat_map(((from, to)) => frost.line(from.cell(), to.cell()))
   Setup {
     bounds: Bounds.square(24),
+    edges: Edges { left, top, right, bottom },
     seeds,
     barriers: walls.filter(cell => seeds.all(seed => seed.cell != cell)),
     sources: [Source { place: :ring(2) }, Source { place: :points([@spout.cell()]), kind: 1 }],
@@ -36,11 +52,35 @@ fn Scene.setup(self) -> Setup {
   }
 }
 
-fn blocks_apart(a: Cell, b: Cell) -> Int { (a.x - b.x).abs() + (a.y - b.y).abs() }
-fn squares_apart(a: Cell, b: Cell) -> Int { max((a.x - b.x).abs(), (a.y - b.y).abs()) }
+fn apart(a: Int, b: Int, edge: Edge) -> Int {
+  if edge == :wrapped { min((a - b).abs(), 49 - (a - b).abs()) } else { (a - b).abs() }
+}
+
+fn blocks_apart(edges: Edges, a: Cell, b: Cell) -> Int {
+  apart(a.x, b.x, edges.left) + apart(a.y, b.y, edges.top)
+}
+
+fn squares_apart(edges: Edges, a: Cell, b: Cell) -> Int {
+  max(apart(a.x, b.x, edges.left), apart(a.y, b.y, edges.top))
+}
+
+fn is_beside(edges: Edges, cell: Cell, edge: Edge) -> Bool {
+  (cell.x == -24 and edges.left == edge)
+    or (cell.x == 24 and edges.right == edge)
+    or (cell.y == -24 and edges.top == edge)
+    or (cell.y == 24 and edges.bottom == edge)
+}
 
 test "every move keeps the rules" (scene: Scene, crowd: Crowd, seed: u32) {
-  setup = scene.setup()
+  expect_rules_kept(Setup { ..scene.setup(), edges: Edges {} }, crowd, seed)
+}
+
+test "every move keeps the rules among walls and seams" (scene: Scene, crowd: Crowd, seed: u32) {
+  expect_rules_kept(scene.setup(), crowd, seed)
+}
+
+fn expect_rules_kept(setup: Setup, crowd: Crowd, seed: u32) {
+  edges = setup.edges
   var growth = Growth.new(setup), rng = random.new(seed)
   var particles =
     setup.seeds.map(s => Particle { cell: s.cell, kind: s.kind, parent: none, arrived: 0 })
@@ -66,17 +106,20 @@ test "every move keeps the rules" (scene: Scene, crowd: Crowd, seed: u32) {
       expect move.from == from
       match move.outcome {
         :stepped(to) => {
-          expect blocks_apart(from, to) == 1 and not solid.has(to) and setup.bounds.has(to)
+          expect blocks_apart(edges, from, to) == 1 and not solid.has(to) and setup.bounds.has(to)
           walking[move.walker] = (to, kind)
         }
         :jumped(to) => {
-          expect solid.all(cell => squares_apart(from, cell) > squares_apart(from, to))
+          expect solid.all(
+            cell => squares_apart(edges, from, cell) > squares_apart(edges, from, to)
+          )
           expect setup.bounds.has(to)
           walking[move.walker] = (to, kind)
         }
-        :bumped => expect solid.any(cell => blocks_apart(from, cell) == 1)
+        :bumped => expect is_beside(edges, from, :wall)
+          or solid.any(cell => blocks_apart(edges, from, cell) == 1)
         :attached(parent) => {
-          expect blocks_apart(from, particles[parent].cell) == 1 and not solid.has(from)
+          expect blocks_apart(edges, from, particles[parent].cell) == 1 and not solid.has(from)
           expect setup.kinds[kind].sticks_to[particles[parent].kind] > 0.0
           particles.push(Particle { cell: from, kind, parent, arrived: time })
           solid.push(from)
@@ -84,7 +127,7 @@ test "every move keeps the rules" (scene: Scene, crowd: Crowd, seed: u32) {
         }
         :lost(loss) => {
           expect loss != :buried or solid.has(from)
-          expect loss != :escaped or squares_apart(from, Cell { x: 0, y: 0 }) == 24
+          expect loss != :escaped or is_beside(edges, from, :open)
           lost += 1
           walking.swap_remove(move.walker)
         }
