@@ -57,6 +57,7 @@ internal fn Chart.clearance(self, cell: Cell, limit: Level, guess: Level) -> Lev
 }
 
 fn Chart.place_of(self, cell: Cell) -> Cell {
+  if @area.is_plain { return cell }
   Cell {
     x: place_along(@area.x_axis(), @origin.x, cell.x),
     y: place_along(@area.y_axis(), @origin.y, cell.y),

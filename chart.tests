@@ -18,10 +18,10 @@ test "clearance is safe across seams, and over a quarter of the true gap" (
   sides: Edge,
   ends: Edge,
 ) {
-  area = Area {
-    bounds: Bounds { left: -7, top: 3, right: 29, bottom: 52 },
-    edges: Edges { left: sides, top: ends, right: sides, bottom: ends },
-  }
+  area = Area.new(
+    Bounds { left: -7, top: 3, right: 29, bottom: 52 },
+    Edges { left: sides, top: ends, right: sides, bottom: ends },
+  )
 
   var chart = Chart.new(area, Cell { x: origin.0, y: origin.1 }, 6)
   chart.fill(Cell { x: solid.0, y: solid.1 })

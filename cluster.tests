@@ -6,7 +6,7 @@ fn seed(x: Int, y: Int) -> Particle {
 
 // Starts with two seeds, and adds each bud whose cell is still free.
 fn budded(buds: [(u8, Side)]) -> Cluster {
-  var cluster = Cluster.new(Area { bounds: Bounds.square(1 << 30) })
+  var cluster = Cluster.new(Area.new(Bounds.square(1 << 30), area.Edges {}))
   cluster.add(seed(0, 0))
   cluster.add(seed(3, 0))
   for turn, (pick, side) in buds {

@@ -38,7 +38,7 @@ pub fn Bounds.has(self, cell: Cell) -> Bool {
 }
 
 // The radius of the largest square around the cell that fits inside the bounds.
-internal spec fn Bounds.margin(self, cell: Cell) -> Int {
+internal fn Bounds.margin(self, cell: Cell) -> Int {
   claim every other: Cell {
     if distance(cell, other) <= result { @has(other) }
   }

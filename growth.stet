@@ -178,7 +178,8 @@ pub fn Growth.grow(
   }
 }
 
-fn Growth.attach_one(edit self, roll: fn() -> u64, crowd: Size, patience: Size) -> Bool {
+// `simd` lets this loop use a newer processor's instructions, which saves a few percent.
+simd fn Growth.attach_one(edit self, roll: fn() -> u64, crowd: Size, patience: Size) -> Bool {
   require crowd >= 1
   claim @world.cluster.particles.size == old @world.cluster.particles.size + Int(result)
   claim if not result { @has_used_up(old self, patience, crowd) }

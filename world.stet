@@ -61,7 +61,7 @@ internal fn World.new(setup: Setup) -> World {
   claim every cell: Cell { result.barriers.has(cell) == setup.barriers.has(cell) }
   claim result.cluster.particles == planted(setup.seeds)
 
-  whole = Area { bounds: setup.bounds, edges: setup.edges }
+  whole = Area.new(setup.bounds, setup.edges)
   var map = Chart.new(whole, setup.seeds[0].cell, highest_level(setup))
   for cell in setup.barriers { map.fill(cell) }
   var world = World {
@@ -226,10 +226,13 @@ fn World.find_parent(self, cell: Cell, kind: Kind, roll: u64) -> Size? {
 
   claim if @is_sure_to_catch(cell, kind) { result is not none }
 
-  var chances = [0.0; 4]
-  for side in Side.all {
-    chances[Int(side)] = @chance_of_catching(@area.neighbor(cell, side), kind)
-  }
+  // A loop over the sides takes a few percent longer.
+  chances = [
+    @chance_of_catching(@area.neighbor(cell, :left), kind),
+    @chance_of_catching(@area.neighbor(cell, :right), kind),
+    @chance_of_catching(@area.neighbor(cell, :top), kind),
+    @chance_of_catching(@area.neighbor(cell, :bottom), kind),
+  ]
 
   @cluster.at(@area.neighbor(cell, try sticking.parent_side(chances, roll)))
 }
