@@ -127,7 +127,7 @@ pub fn Growth.new(setup: Setup) -> Growth fails SetupError uses nothing {
   Growth {
     seed_count: start.cluster.particles.size,
     world: start,
-    sources: Sources.new(setup.sources, setup.seeds),
+    sources: Sources.new(setup.sources, setup.seeds, setup.bounds),
     kinds: setup.kinds,
     motions: setup.kinds.map(kind => Motion.new(kind.drift, highest)),
   }
@@ -359,7 +359,7 @@ pub fn Growth.advance(edit self, roll: u64) -> Move? uses nothing {
     :bumped => @walkers[@turn].moves += 1
     :attached(parent) => {
       @world.add(Particle { cell, kind, parent, arrived: @time })
-      @sources.widen_rings(cell)
+      @sources.stay_beyond(cell)
       _ = @walkers.swap_remove(@turn)
     }
     :lost(loss) => {

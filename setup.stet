@@ -23,8 +23,9 @@ pub data Seed { cell: Cell, kind: Size = 0 }
 pub data Source { place: Place, kind: Size = 0, weight: u32 = 1 }
 
 // `:points` releases at any one of its cells. `:ring` releases on a circle around the middle of the
-// seeds, which stays this many cells beyond the cluster's farthest particle.
-pub type Place = points(List<Cell>) | ring(u32)
+// seeds, which stays this many cells beyond the cluster's farthest particle. `:front`
+// releases all along the row or column that stays this many cells beyond the cluster on one side.
+pub type Place = points(List<Cell>) | ring(u32) | front(Side, u32)
 
 pub data Kind {
   // For each kind, the chance of sticking to one of its particles, on each move made beside it.
@@ -59,6 +60,7 @@ pub type SetupError =
   | drift_too_strong(Size)
   | wrapped_alone(Side)
   | too_narrow_to_wrap(Side)
+  | front_from_wrapped_side(Side)
 
 SetupError is Shown {
   fn text(self) -> Text {
@@ -77,6 +79,8 @@ SetupError is Shown {
       :wrapped_alone(side) => "the {side.name} edge is wrapped, and the opposite edge isn't"
       :too_narrow_to_wrap(side) =>
         "the {side.name} edge is wrapped, with fewer than {fewest_to_wrap} cells across"
+      :front_from_wrapped_side(side) =>
+        "a front can't come from the {side.name} edge, which is wrapped"
     }
   }
 }
@@ -119,6 +123,7 @@ spec fn Setup.has_valid_seeds(self) -> Bool {
 spec fn Setup.has_valid_sources(self) -> Bool {
   (any source in @sources { source.weight > 0 }) and every source in @sources {
     source.kind < @kinds.size
+      and (if source.place is :front(side, _) { @edges.at(side) != :wrapped })
       and if source.place is :points(cells) {
         cells.size > 0 and every cell in cells { @bounds.has(cell) }
       }
@@ -181,6 +186,10 @@ fn Setup.check_sources(self) fails SetupError {
     if source.place is :points(cells) {
       if cells.is_empty() { fail :no_release_points }
       for cell in cells { @check_inside(cell) }
+    }
+
+    if source.place is :front(side, _) and @edges.at(side) == :wrapped {
+      fail :front_from_wrapped_side(side)
     }
   }
 }

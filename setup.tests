@@ -112,3 +112,15 @@ test "an error says which edge is at fault" {
   expect "{SetupError.too_narrow_to_wrap(:left)}"
     == "the left edge is wrapped, with fewer than 3 cells across"
 }
+
+test "a front can't come from a wrapped side, but may run along a seam or toward a wall" {
+  narrow = sized(3, 9, Edges { ..sideways, bottom: :wall })
+  side = each(Side.left, Side.right)
+  expect Setup {
+    ..narrow,
+    sources: [Source { place: :front(side, 2) }],
+  }.check() fails :front_from_wrapped_side(side)
+
+  place = Place.front(each(Side.top, Side.bottom), 2)
+  expect Setup { ..narrow, sources: [Source { place }] }.check() succeeds
+}

@@ -1,30 +1,35 @@
 // Picks where the next particle is released, and what kind it is.
 
 import math { tau }
-import ./grid { Cell }
+import ./grid { Bounds, Cell, Side }
 import ./odds { Odds }
 import ./setup { Seed, Source }
 
 internal type Sources {
   list: List<Source>,
   odds: Odds,
+  bounds: Bounds,
+  extent: Bounds,  // The smallest rectangle that holds the cluster.
   center: Cell,
   reach: F64 = 0.0,  // How far the cluster's farthest particle is from the center.
 }
 
-internal fn Sources.new(list: [Source], seeds: [Seed]) -> Sources {
+internal fn Sources.new(list: [Source], seeds: [Seed], bounds: Bounds) -> Sources {
   require not seeds.is_empty()
 
+  Cell { x, y } = seeds[0].cell
   var sources = Sources {
     list: copy list,
     odds: Odds.new(list.map(source => F64(source.weight))),
+    bounds,
+    extent: Bounds { left: x, top: y, right: x, bottom: y },
     center: Cell {
       x: middle(seeds.map(seed => seed.cell.x)),
       y: middle(seeds.map(seed => seed.cell.y)),
     },
   }
 
-  for seed in seeds { sources.widen_rings(seed.cell) }
+  for seed in seeds { sources.stay_beyond(seed.cell) }
   sources
 }
 
@@ -36,9 +41,15 @@ fn middle(values: [Int]) -> Int {
   (low + high).floor_div(2)
 }
 
-// Keeps the rings outside a new particle of the cluster.
-internal fn Sources.widen_rings(edit self, particle: Cell) {
+// Keeps the rings and fronts outside a new particle of the cluster.
+internal fn Sources.stay_beyond(edit self, particle: Cell) {
   @reach = max(@reach, F64(particle.x - @center.x).hypot(F64(particle.y - @center.y)))
+  @extent = Bounds {
+    left: min(@extent.left, particle.x),
+    top: min(@extent.top, particle.y),
+    right: max(@extent.right, particle.x),
+    bottom: max(@extent.bottom, particle.y),
+  }
 }
 
 // Returns a cell and a kind. The roll's high half picks the source, and its low half the cell.
@@ -48,9 +59,26 @@ internal fn Sources.pick(self, roll: u64) -> (Cell, Size) {
   cell = match source.place {
     :points(cells) => cells[(Int(spot) * cells.size) >> 32]
     :ring(gap) => @on_circle(@reach + F64(gap), tau * F64(spot) / odds.rolls)
+    :front(side, gap) => @on_front(side, gap, roll.rotate_left(32))
   }
 
   (cell, source.kind)
+}
+
+// A front can have billions of cells, which 32 bits can't share evenly, so its spot has 64.
+fn Sources.on_front(self, side: Side, gap: u32, spot: u64) -> Cell {
+  x = between(@bounds.left, @bounds.right, spot)
+  y = between(@bounds.top, @bounds.bottom, spot)
+  match side {
+    :left => Cell { x: @extent.left - gap, y }
+    :right => Cell { x: @extent.right + gap, y }
+    :top => Cell { x, y: @extent.top - gap }
+    :bottom => Cell { x, y: @extent.bottom + gap }
+  }
+}
+
+fn between(low: Int, high: Int, spot: u64) -> Int {
+  low + Int((i128(spot) * i128(high - low + 1)) >> 64)
 }
 
 fn Sources.on_circle(self, radius: F64, angle: F64) -> Cell {

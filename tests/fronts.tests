@@ -1,0 +1,73 @@
+// Where a front releases its walkers.
+
+import frost { Bounds, Cell, Growth, Kind, Losses, Seed, Setup, Side, Source }
+
+fn cell(x: Int, y: Int) -> Cell { Cell { x, y } }
+
+// Where the walkers start, for this many evenly spread rolls. The growth is left as it was.
+fn releases(growth: Growth, rolls: Size) -> List<Cell> {
+  var released = copy growth
+  for i in 0..rolls { released.release(u64(((2 * i + 1) << 31) / rolls)) }
+  released.walkers.map(walker => walker.cell)
+}
+
+fn sill(gap: u32, barriers: List<Cell> = []) -> Growth {
+  Growth.new(Setup {
+    bounds: Bounds { left: 0, top: 0, right: 9, bottom: 20 },
+    seeds: frost.line(cell(0, 20), cell(9, 20)).map(at => Seed { cell: at }),
+    barriers,
+    sources: [Source { place: :front(:top, gap) }],
+  })
+}
+
+test "a front releases evenly along its row, which rises as the cluster does" {
+  var growth = sill(3)
+  expect releases(growth, 1000) == List.filled_by(1000, i => cell(i / 100, 17))
+
+  growth.release_at(cell(4, 19))
+  expect growth.advance(0)?.outcome is some(:attached(_))
+  expect releases(growth, 1000) == List.filled_by(1000, i => cell(i / 100, 16))
+}
+
+test "a front on any side spans the bounds, beyond the outermost particle on that side" {
+  (side, from, to) = each(
+    (Side.left, cell(-3, 2), cell(-3, 20)),
+    (Side.right, cell(7, 2), cell(7, 20)),
+    (Side.top, cell(-5, 6), cell(9, 6)),
+    (Side.bottom, cell(-5, 14), cell(9, 14)),
+  )
+
+  growth = Growth.new(Setup {
+    bounds: Bounds { left: -5, top: 2, right: 9, bottom: 20 },
+    seeds: [cell(1, 10), cell(-1, 12), cell(5, 9), cell(2, 8)].map(at => Seed { cell: at }),
+    sources: [Source { place: :front(side, 2) }],
+  })
+
+  line = frost.line(from, to)
+  expect releases(growth, line.size) == line
+}
+
+test "a release from a front is blocked if its cell isn't free, or its line is outside" {
+  expect releases(sill(3, [cell(2, 17)]), 10).map(at => at.x) == [0, 1, 3, 4, 5, 6, 7, 8, 9]
+  expect releases(sill(20), 10).size == 10
+
+  var growth = sill(each(0, 21))
+  growth.release(each(0, ~u64(0)))
+  expect growth.losses == Losses { blocked: 1 }
+}
+
+test "a front has a kind and a weight, like any other source" {
+  var growth = Growth.new(Setup {
+    bounds: Bounds.square(9),
+    seeds: [Seed { cell: cell(0, 0) }],
+    sources: [
+      Source { place: :front(:top, 4), weight: 3 },
+      Source { place: :front(:bottom, 5), kind: 1 },
+    ],
+    kinds: List.filled(2, Kind { sticks_to: [1.0, 1.0] }),
+  })
+
+  for quarter in 0..4 { growth.release(u64(quarter) << 62) }
+  expect growth.walkers.map(walker => (walker.kind, walker.cell.y))
+    == [(0, -4), (0, -4), (0, -4), (1, 5)]
+}
