@@ -31,6 +31,7 @@ pub type Loss = world.Loss
 pub type Losses = growth.Losses
 pub type Tally = growth.Tally
 pub type Stalled = growth.Stalled
+pub type OutOfRoom = growth.OutOfRoom
 
 pub type Cluster = cluster.Cluster
 pub type Particle = cluster.Particle

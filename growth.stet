@@ -35,6 +35,13 @@ Stalled is Shown {
   }
 }
 
+// Every source with a weight above 0 is a front whose line is outside the bounds.
+pub data OutOfRoom {}
+
+OutOfRoom is Shown {
+  fn text(self) -> Text { "ran out of room, since every front is outside the bounds" }
+}
+
 // Its methods say `uses nothing`, so that only the setup and the rolls can decide what grows.
 pub type Growth {
   world: World,
@@ -81,6 +88,10 @@ pub type Growth {
     }
   }
 
+  // The fronts know how far the cluster reaches.
+  claim @sources.bounds == @world.area.bounds
+  claim @sources.extent.is_extent_of(@world.cluster.particles.map(particle => particle.cell))
+
   // A particle never changes once it has arrived, and nor does the setup.
   claim every method { @continues(old self) }
 
@@ -92,6 +103,7 @@ pub spec fn Growth.continues(self, earlier: Growth) -> Bool {
     and @seed_count == earlier.seed_count
     and @world.area == earlier.world.area
     and identical(@world.barriers, earlier.world.barriers)
+    and @sources.list == earlier.sources.list
     and identical(@kinds, earlier.kinds)
     and identical(@motions, earlier.motions)
 }
@@ -104,10 +116,11 @@ pub fn Growth.new(setup: Setup) -> Growth fails SetupError uses nothing {
 
   claim if succeeds { result.time == 0 and result.losses == Losses {} }
 
-  // It has the setup's bounds, edges, barriers and kinds, and no others.
+  // It has the setup's bounds, edges, barriers, sources and kinds, and no others.
   claim if succeeds {
     result.world.area.bounds == setup.bounds
       and result.world.area.edges == setup.edges
+      and result.sources.list == setup.sources
       and identical(result.kinds, setup.kinds)
       and every cell: Cell { result.world.barriers.has(cell) == setup.barriers.has(cell) }
   }
@@ -154,14 +167,16 @@ pub fn Growth.tally(self) -> Tally {
 // random bits. `crowd` walkers are kept going at once, and any that are left carry on next time.
 //
 // It gives up after `patience` moves and releases in a row that attach nothing, as happens once the
-// cluster has covered its sources. What has grown by then is kept.
+// cluster has covered its sources. Once its only sources are fronts that have left the bounds, it
+// releases no more, and fails with OutOfRoom if the last walkers don't make up the count within the
+// patience. Either way, what has grown is kept.
 pub fn Growth.grow(
   edit self,
   count: Size,
   roll: fn() -> u64,
   crowd: Size = 1,
   patience: Size = 10_000_000,
-) fails Stalled uses nothing {
+) fails Stalled | OutOfRoom uses nothing {
   require crowd >= 1
   spec goal = old @world.cluster.particles.size + count
   claim if succeeds {
@@ -170,11 +185,18 @@ pub fn Growth.grow(
     @world.cluster.particles.size < goal
   }
 
-  claim if fails { @has_used_up(old self, patience, crowd) }
+  claim if fails Stalled(_) {
+    not @is_out_of_room() and @has_used_up(old self, patience, crowd)
+  }
+
+  claim if fails OutOfRoom(_) { @is_out_of_room() and @has_let_finish(old self, patience) }
+  claim if (old self).is_out_of_room() { @is_out_of_room() and @released == old @released }
   claim terminates
 
   for _ in 0..count {
-    if not @attach_one(roll, crowd, patience) { fail Stalled { patience } }
+    if @attach_one(roll, crowd, patience) { continue }
+    if @sources.has_room() { fail Stalled { patience } }
+    fail OutOfRoom {}
   }
 }
 
@@ -182,9 +204,19 @@ pub fn Growth.grow(
 simd fn Growth.attach_one(edit self, roll: fn() -> u64, crowd: Size, patience: Size) -> Bool {
   require crowd >= 1
   claim @world.cluster.particles.size == old @world.cluster.particles.size + Int(result)
-  claim if not result { @has_used_up(old self, patience, crowd) }
+  claim if not result {
+    if @is_out_of_room() {
+      @has_let_finish(old self, patience)
+    } else {
+      @has_used_up(old self, patience, crowd)
+    }
+  }
+
+  claim if (old self).is_out_of_room() { @is_out_of_room() and @released == old @released }
   claim @time >= old @time and @released >= old @released
 
+  // This can't change until a particle attaches.
+  has_room = @sources.has_room()
   for spent in 0..patience {
     invariant @time >= old @time and @released >= old @released
     invariant every walker in @walkers {
@@ -195,9 +227,11 @@ simd fn Growth.attach_one(edit self, roll: fn() -> u64, crowd: Size, patience: S
 
     // A move follows each blocked release, since a covered source would never fill the crowd.
     walking = @walkers.size
-    if walking == 0 or (walking < crowd and not @was_blocked) {
+    if has_room and (walking == 0 or (walking < crowd and not @was_blocked)) {
       @release(roll())
       @was_blocked = @walkers.size == walking
+    } else if walking == 0 {
+      return false
     } else {
       @was_blocked = false
       if @advance(roll()) is some(move) and move.outcome is :attached(_) { return true }
@@ -215,6 +249,29 @@ pub spec fn Growth.has_used_up(self, earlier: Growth, patience: Size, crowd: Siz
   moves + (@released - earlier.released) >= patience and every walker in @walkers {
     if walker.id < earlier.released { 3 * moves >= patience - crowd }
   }
+}
+
+// Whether every source with a weight above 0 is a front that some particle has pushed out of the
+// bounds.
+pub spec fn Growth.is_out_of_room(self) -> Bool {
+  bounds = @world.area.bounds
+  every source in @sources.list {
+    source.weight == 0
+      or (source.place is :front(side, gap) and any particle in @world.cluster.particles {
+        match side {
+          :left => particle.cell.x - gap < bounds.left
+          :right => particle.cell.x + gap > bounds.right
+          :top => particle.cell.y - gap < bounds.top
+          :bottom => particle.cell.y + gap > bounds.bottom
+        }
+      })
+  }
+}
+
+// Whether every walker has finished, or else all of this patience has gone to moves since
+// `earlier`.
+pub spec fn Growth.has_let_finish(self, earlier: Growth, patience: Size) -> Bool {
+  @walkers.is_empty() or @time - earlier.time >= patience
 }
 
 // Starts a walker from one of the sources, as 64 random bits decide.

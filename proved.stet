@@ -1,6 +1,6 @@
 // Laws that are only here to be proved. The package's users can't import this file.
 
-import ./growth { Growth }
+import ./growth { Growth, OutOfRoom, Stalled }
 
 // The prover knows nothing about this port's answers, so it stands for every source of numbers.
 pub port Dice {
@@ -8,7 +8,7 @@ pub port Dice {
 }
 
 // `grow` is only proved for the closures that the package gives it, so this gives it the most
-// general one. The claims are in a user's terms, and hold whether or not the growth stalls.
+// general one. The claims are in a user's terms, and hold however the growth ends.
 pub fn grow_with_any_rolls(edit growth: Growth, count: Size, crowd: Size, patience: Size) {
   require crowd >= 1
   spec before = (old growth).cluster().particles
@@ -19,7 +19,18 @@ pub fn grow_with_any_rolls(edit growth: Growth, count: Size, crowd: Size, patien
     growth.cluster().particles.size < before.size + count
   }
 
-  claim if fails { growth.has_used_up(old growth, patience, crowd) }
+  claim if fails Stalled(_) {
+    not growth.is_out_of_room() and growth.has_used_up(old growth, patience, crowd)
+  }
+
+  claim if fails OutOfRoom(_) {
+    growth.is_out_of_room() and growth.has_let_finish(old growth, patience)
+  }
+
+  claim if (old growth).is_out_of_room() {
+    growth.tally().released == (old growth).tally().released
+  }
+
   claim terminates
 
   growth.grow(count, () => Dice.roll(), crowd, patience)

@@ -6,16 +6,18 @@ import ./odds { Odds }
 import ./setup { Seed, Source }
 
 internal type Sources {
-  list: List<Source>,
+  pub readonly list: List<Source>,
   odds: Odds,
-  bounds: Bounds,
-  extent: Bounds,  // The smallest rectangle that holds the cluster.
+  pub readonly bounds: Bounds,
+  pub readonly extent: Bounds,  // The smallest rectangle that holds the cluster.
   center: Cell,
   reach: F64 = 0.0,  // How far the cluster's farthest particle is from the center.
 }
 
 internal fn Sources.new(list: [Source], seeds: [Seed], bounds: Bounds) -> Sources {
   require not seeds.is_empty()
+  claim result.list == list and result.bounds == bounds
+  claim result.extent.is_extent_of(seeds.map(seed => seed.cell))
 
   Cell { x, y } = seeds[0].cell
   var sources = Sources {
@@ -50,6 +52,16 @@ internal fn Sources.stay_beyond(edit self, particle: Cell) {
     right: max(@extent.right, particle.x),
     bottom: max(@extent.bottom, particle.y),
   }
+}
+
+// It's false once every source with a weight above 0 is a front whose line is outside the bounds.
+internal fn Sources.has_room(self) -> Bool {
+  @list.any(
+    source => source.weight > 0 and match source.place {
+      :front(side, gap) => @bounds.has(@on_front(side, gap, 0))
+      :points(_) | :ring(_) => true
+    }
+  )
 }
 
 // Returns a cell and a kind. The roll's high half picks the source, and its low half the cell.

@@ -1,0 +1,110 @@
+// What `grow` does once its fronts have left the bounds.
+
+import frost {
+  Bounds, Cell, Drift, Edges, Growth, Kind, OutOfRoom, Seed, Setup, Side, Source, Stalled, Tally,
+}
+import random
+
+const walls = Edges { left: :wall, top: :wall, right: :wall, bottom: :wall }
+const from_the_top = Source { place: :front(:top, 2) }
+
+fn cell(x: Int, y: Int) -> Cell { Cell { x, y } }
+
+fn tube() -> Setup {
+  Setup {
+    bounds: Bounds { left: 0, top: 0, right: 0, bottom: 10 },
+    edges: walls,
+    seeds: [Seed { cell: cell(0, 10) }],
+    sources: [from_the_top],
+  }
+}
+
+test "a tube fills up to its front's gap, and then runs out of room" (seed: u32) {
+  var growth = Growth.new(tube()), rng = random.new(seed)
+  expect growth.grow(100, () => rng.next()) fails OutOfRoom {}
+  expect growth.cluster().particles.map(particle => particle.cell)
+    == frost.line(cell(0, 10), cell(0, 1))
+  expect growth.tally() == Tally { released: 9, attached: 9, lost: 0, walking: 0 }
+
+  // It says so again at once, without a roll.
+  time = growth.time
+  var rolls = 0
+  expect growth.grow(1, () => {
+    rolls += 1
+    rng.next()
+  }) fails OutOfRoom {}
+
+  expect rolls == 0 and growth.time == time
+  expect growth.tally() == Tally { released: 9, attached: 9, lost: 0, walking: 0 }
+  expect growth.grow(0, () => 0) succeeds
+}
+
+test "asking for just as many as fit succeeds" (seed: u32) {
+  var growth = Growth.new(tube()), rng = random.new(seed)
+  expect growth.grow(9, () => rng.next()) succeeds
+}
+
+test "on each side, the last line with room is the edge's own" {
+  (side, gap) = each((Side.left, 3), (Side.right, 7), (Side.top, 6), (Side.bottom, 4))
+  setup = Setup { bounds: Bounds.square(5), edges: walls, seeds: [Seed { cell: cell(-2, 1) }] }
+  var inside = Growth.new(Setup { ..setup, sources: [Source { place: :front(side, u32(gap)) }] })
+  var outside =
+    Growth.new(Setup { ..setup, sources: [Source { place: :front(side, u32(gap + 1)) }] })
+  var rng = random.new(1)
+  expect inside.grow(1, () => rng.next()) succeeds
+  expect outside.grow(1, () => rng.next()) fails OutOfRoom {}
+  expect outside.tally().released == 0
+}
+
+// The front is outside from the start, and two walkers are falling toward the seed.
+fn with_stragglers() -> Growth {
+  var growth = Growth.new(Setup {
+    ..tube(),
+    sources: [Source { place: :front(:top, 11) }],
+    kinds: [Kind { drift: Drift { y: 1.0 } }],
+  })
+
+  for y in [0, 4] { growth.release_at(cell(0, y)) }
+  growth
+}
+
+test "without room, the last walkers finish, and may still make up the count" {
+  var enough = with_stragglers(), short = with_stragglers()
+  expect enough.grow(2, () => 0, crowd: 5) succeeds
+  expect short.grow(3, () => 0, crowd: 5) fails OutOfRoom {}
+  for growth in [enough, short] {
+    expect growth.tally() == Tally { released: 2, attached: 2, lost: 0, walking: 0 }
+  }
+}
+
+test "they only have the patience to do it in, and can carry on next time" {
+  var growth = with_stragglers()
+  expect growth.grow(2, () => 0, patience: 7) fails OutOfRoom {}
+  expect growth.time == 7 and growth.walkers.size == 2
+  expect growth.grow(2, () => 0) succeeds
+}
+
+test "a crowd gets no newcomers after the particle that pushes the front out" (seed: u32) {
+  setup = Setup { ..tube(), bounds: Bounds { left: 0, top: 4, right: 5, bottom: 10 } }
+  var whole = Growth.new(setup), rng = random.new(seed)
+  expect whole.grow(100, () => rng.next(), crowd: 6) fails OutOfRoom {}
+
+  var until_full = Growth.new(setup), again = random.new(seed)
+  while until_full.cluster().particles.all(particle => particle.cell.y > 5) {
+    until_full.grow(1, () => again.next(), crowd: 6)
+  }
+
+  expect whole.tally().released == until_full.tally().released and whole.walkers.is_empty()
+}
+
+test "any other source with a weight leaves room, even if all that it releases is blocked" {
+  place =
+    each(frost.Place.points([cell(0, 10)]), frost.Place.ring(50), frost.Place.front(:bottom, 0))
+  var rng = random.new(1)
+  var weighted = Growth.new(Setup { ..tube(), sources: [from_the_top, Source { place }] })
+  expect weighted.grow(100, () => rng.next(), patience: 1000) fails Stalled { patience: 1000 }
+  expect weighted.tally().attached == 9
+
+  var idle = Growth.new(Setup { ..tube(), sources: [Source { place, weight: 0 }, from_the_top] })
+  expect idle.grow(100, () => rng.next(), patience: 1000) fails OutOfRoom {}
+}
