@@ -21,16 +21,16 @@ fn parse(args: [Text]) -> Request? {
 
 fn main() -> u8 {
   request = parse(Env.args().map(arg => arg.text())) else {
-    Log.line("usage: demo [frost | coral | soot | stain] [PARTICLES] [SEED] > picture.svg")
+    Log.line("usage: demo [frost | coral | soot | stain | sill] [PARTICLES] [SEED] > picture.svg")
     return 2
   }
 
   setup = request.scene.setup()
   var growth = Growth.new(setup), rng = random.new(request.seed)
 
-  // A stalled growth is still worth drawing.
-  growth.grow(request.particles, () => rng.next()) catch stalled {
-    Log.line("stopped early: {stalled}")
+  // A growth that stalls or runs out of room is still worth drawing.
+  growth.grow(request.particles, () => rng.next()) catch reason {
+    Log.line("stopped early: {reason}")
   }
 
   Console.print(picture.svg(growth.cluster(), setup.barriers, request.scene.hue))

@@ -21,3 +21,19 @@ test "bad arguments get the usage" {
     run(each(["snow"], ["frost", "-1"], ["frost", "9", "x"], ["frost", "9", "1", "1"]))
   expect code == 2 and svg.is_empty() and log[0].starts_with("usage:")
 }
+
+// Each line of the picture, as the x and y of one end and then of the other.
+fn lines_in(svg: Str) -> List<List<Int>> {
+  strokes = svg.split_in(ascii_set("M'\"")).filter(part => part.contains("L"))
+  strokes.map(stroke => stroke.replace("L", " ").words().filter_map(word => word.to_int()))
+}
+
+test "the sill grows until it runs out of room, and no line crosses it from seam to seam" {
+  set_time_limit(120s)
+  (code, svg, log) = run(["sill", "1000000"])
+  expect code == 0 and log[0].starts_with("stopped early: \"ran out of room")
+
+  lines = lines_in(svg)
+  expect lines.size == svg.count("L") and lines.any(line => not 0 <= line[0] <= 799)
+  expect lines.all(line => (line[0] - line[2]).abs() + (line[1] - line[3]).abs() <= 1)
+}

@@ -6,16 +6,18 @@ import markup
 const margin = 12
 
 // Each particle is a line to its parent. It's thicker for a larger branch, and paler for a later
-// arrival. `hue` is the first kind's, in degrees.
+// arrival. `hue` is the first kind's, in degrees. Trees are drawn unrolled, since a line to a
+// parent across a seam would otherwise cross the whole picture.
 pub fn svg(cluster: Cluster, barriers: [Cell], hue: Int) -> Text {
   particles = cluster.particles
   sizes = cluster.branch_sizes()
+  positions = cluster.unrolled()
 
   // Lines that look alike share a path, which keeps the file small.
   var paths = Map<(Int, Int, Int), Text>()
   for id, particle in particles {
-    from = particle.cell
-    to = particles[particle.parent else id].cell
+    from = positions[id]
+    to = positions[particle.parent else id]
     look = (particle.kind, 16 * id / particles.size, sizes[id].bit_width())
     paths.get_or_insert(look, "").add("M{from.x} {from.y}L{to.x} {to.y}")
   }
@@ -28,8 +30,8 @@ pub fn svg(cluster: Cluster, barriers: [Cell], hue: Int) -> Text {
   }
 
   walls = barriers.map(cell => "M{cell.x} {cell.y}h0").join("")
-  (left, width) = extent(particles.map(particle => particle.cell.x))
-  (top, height) = extent(particles.map(particle => particle.cell.y))
+  (left, width) = extent(positions.map(position => position.x))
+  (top, height) = extent(positions.map(position => position.y))
   picture: Html = """
     <svg xmlns="http://www.w3.org/2000/svg" viewBox="{left} {top} {width} {height}" stroke-linecap="round">
     <rect x="{left}" y="{top}" width="{width}" height="{height}" fill="#0a0f1e"/>

@@ -1,12 +1,13 @@
 // Some things to grow. Each is only a Setup.
 
-import frost { Bounds, Cell, Drift, Kind, Seed, Setup, Source }
+import frost { Bounds, Cell, Drift, Edges, Kind, Seed, Setup, Source }
 
 pub table Scene | particles: Size | hue: Int {
   frost         | 20_000          | 215
   coral         | 30_000          | 340
   soot          | 25_000          | 15
   stain         | 12_000          | 25
+  sill          | 40_000          | 190
 }
 
 pub fn Scene.setup(self) -> Setup {
@@ -37,6 +38,14 @@ pub fn Scene.setup(self) -> Setup {
       seeds: [Seed { cell: Cell { x: -30, y: 0 } }, Seed { cell: Cell { x: 30, y: 0 }, kind: 1 }],
       sources: [Source { place: :ring(5) }, Source { place: :ring(5), kind: 1, weight: 2 }],
       kinds: [Kind { sticks_to: [1.0, 0.0] }, Kind { sticks_to: [0.0, 0.08] }],
+    }
+
+    // Frost climbs a pane from its sill, until it nears the top. The pane's sides are joined.
+    :sill => Setup {
+      bounds: Bounds { left: 0, top: 0, right: 799, bottom: 400 },
+      edges: Edges { left: :wrapped, top: :wall, right: :wrapped },
+      seeds: row(0, 799, 400).map(cell => Seed { cell }),
+      sources: [Source { place: :front(:top, 5) }],
     }
   }
 }
