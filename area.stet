@@ -19,6 +19,9 @@ pub fn Edges.at(self, side: Side) -> Edge {
   }
 }
 
+// Bounds may reach this far from (0, 0), which keeps all arithmetic on cells exact.
+internal const max_coordinate = 1 << 30
+
 // With fewer cells across, one cell would be on two sides of another.
 internal const fewest_to_wrap = 3
 
@@ -29,8 +32,9 @@ internal fn Axis.size(self) -> Int { @high - @low + 1 }
 
 internal fn Axis.wraps(self) -> Bool { @low_edge == :wrapped }
 
-// Whether a wrapped edge, if there is one, has a partner that's far enough away.
+// Whether its ends are in range, and any wrapped edge has a partner that's far enough away.
 fn Axis.is_sound(self) -> Bool {
+  if not -max_coordinate <= @low <= @high <= max_coordinate { return false }
   if @wraps() {
     @high_edge == :wrapped and @size() >= fewest_to_wrap
   } else {
@@ -161,6 +165,7 @@ fn Area.room_among_edges(self, cell: Cell, drift_x: F64, drift_y: F64) -> Int {
 
 // Where a jump ends, if it would have landed on this cell with no seams and no walls.
 internal fn Area.fold(self, landing: Cell) -> Cell {
+  proved require @encloses(landing, 0)
   claim @bounds.has(result) and if @bounds.has(landing) { result == landing }
   claim every from: Cell {
     if @bounds.has(from) { @distance(from, result) <= distance(from, landing) }

@@ -5,7 +5,7 @@
 // Each solid cell is drawn twice in that direction: in its place, and beyond the nearer end.
 
 import ./area { Area, Axis }
-import ./grid { Cell }
+import ./grid { Cell, distance }
 import ./space { Level, Space }
 
 internal type Chart { pub readonly area: Area, origin: Cell, space: Space }
@@ -53,7 +53,31 @@ internal fn Chart.clearance(self, cell: Cell, limit: Level, guess: Level) -> Lev
     }
   }
 
+  prove every other: Cell {
+    if @area.bounds.has(other) and @is_solid(other) {
+      @space.is_solid(@nearest_drawing(cell, other))
+        and distance(@place_of(cell), @nearest_drawing(cell, other)) == @area.distance(cell, other)
+    }
+  } by {
+    @draws_at_true_distance(cell, other)
+  }
+
   @space.clearance(@place_of(cell), limit, guess)
+}
+
+// Of the places where `other` is drawn, the nearest to the cell's own.
+spec fn Chart.nearest_drawing(self, cell: Cell, other: Cell) -> Cell {
+  (here, place) = (@place_of(cell), @place_of(other))
+  twin = @twin_of(place)
+  Cell {
+    x: if (here.x - place.x).abs() <= (here.x - twin.x).abs() { place.x } else { twin.x },
+    y: if (here.y - place.y).abs() <= (here.y - twin.y).abs() { place.y } else { twin.y },
+  }
+}
+
+proof fn Chart.draws_at_true_distance(self, cell: Cell, other: Cell) {
+  require @area.bounds.has(cell) and @area.bounds.has(other)
+  claim distance(@place_of(cell), @nearest_drawing(cell, other)) == @area.distance(cell, other)
 }
 
 fn Chart.place_of(self, cell: Cell) -> Cell {

@@ -37,15 +37,6 @@ pub fn Bounds.has(self, cell: Cell) -> Bool {
   @left <= cell.x <= @right and @top <= cell.y <= @bottom
 }
 
-// Whether this is the smallest rectangle that holds these cells.
-internal spec fn Bounds.is_extent_of(self, cells: [Cell]) -> Bool {
-  (every cell in cells { @has(cell) })
-    and (any cell in cells { cell.x == @left })
-    and (any cell in cells { cell.y == @top })
-    and (any cell in cells { cell.x == @right })
-    and any cell in cells { cell.y == @bottom }
-}
-
 // The radius of the largest square around the cell that fits inside the bounds.
 internal fn Bounds.margin(self, cell: Cell) -> Int {
   claim every other: Cell {

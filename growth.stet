@@ -73,6 +73,7 @@ pub type Growth {
   claim every walker in @walkers { @world.is_open(walker.cell) and walker.kind < @kinds.size }
   claim every particle in @world.cluster.particles { particle.kind < @kinds.size }
   claim every kind in @kinds { kind.is_valid(@kinds.size) }
+  claim @motions.size == @kinds.size
 
   // No particle hangs from a kind that it can't stick to.
   claim every particle in @world.cluster.particles {
@@ -90,7 +91,11 @@ pub type Growth {
 
   // The fronts know how far the cluster reaches.
   claim @sources.bounds == @world.area.bounds
-  claim @sources.extent.is_extent_of(@world.cluster.particles.map(particle => particle.cell))
+  claim every particle in @world.cluster.particles { @sources.extent.has(particle.cell) }
+  claim any particle in @world.cluster.particles { particle.cell.x == @sources.extent.left }
+  claim any particle in @world.cluster.particles { particle.cell.y == @sources.extent.top }
+  claim any particle in @world.cluster.particles { particle.cell.x == @sources.extent.right }
+  claim any particle in @world.cluster.particles { particle.cell.y == @sources.extent.bottom }
 
   // A particle never changes once it has arrived, and nor does the setup.
   claim every method { @continues(old self) }
@@ -217,8 +222,10 @@ simd fn Growth.attach_one(edit self, roll: fn() -> u64, crowd: Size, patience: S
 
   // This can't change until a particle attaches.
   has_room = @sources.has_room()
+  prove has_room == not @is_out_of_room()
   for spent in 0..patience {
     invariant @time >= old @time and @released >= old @released
+    invariant if not has_room { @released == old @released }
     invariant every walker in @walkers {
       if walker.id < old @released {
         spent < 3 * (@time - old @time) + min(@walkers.size, crowd) + Int(@was_blocked)

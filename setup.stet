@@ -1,10 +1,7 @@
 // What a user supplies to grow a cluster, and the checks on it.
 
-import ./area { Axis, Edges, fewest_to_wrap }
+import ./area { Axis, Edges, fewest_to_wrap, max_coordinate }
 import ./grid { Bounds, Cell, Side }
-
-// Bounds may reach this far from (0, 0), which keeps all arithmetic on cells exact.
-internal const max_coordinate = 1 << 30
 
 pub data Setup {
   bounds: Bounds,

@@ -17,7 +17,11 @@ internal type Sources {
 internal fn Sources.new(list: [Source], seeds: [Seed], bounds: Bounds) -> Sources {
   require not seeds.is_empty()
   claim result.list == list and result.bounds == bounds
-  claim result.extent.is_extent_of(seeds.map(seed => seed.cell))
+  claim every seed in seeds { result.extent.has(seed.cell) }
+  claim any seed in seeds { seed.cell.x == result.extent.left }
+  claim any seed in seeds { seed.cell.y == result.extent.top }
+  claim any seed in seeds { seed.cell.x == result.extent.right }
+  claim any seed in seeds { seed.cell.y == result.extent.bottom }
 
   Cell { x, y } = seeds[0].cell
   var sources = Sources {

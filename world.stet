@@ -63,7 +63,12 @@ internal fn World.new(setup: Setup) -> World {
 
   whole = Area.new(setup.bounds, setup.edges)
   var map = Chart.new(whole, setup.seeds[0].cell, highest_level(setup))
-  for cell in setup.barriers { map.fill(cell) }
+  for at, cell in setup.barriers {
+    invariant map.area == whole and every barrier in setup.barriers[..at] { map.is_solid(barrier) }
+
+    map.fill(cell)
+  }
+
   var world = World {
     area: whole,
     barriers: Set.of(setup.barriers),
