@@ -53,13 +53,12 @@ internal fn Chart.clearance(self, cell: Cell, limit: Level, guess: Level) -> Lev
     }
   }
 
+  // Each solid cell is drawn somewhere that's as far away on the flat map as it really is.
   prove every other: Cell {
     if @area.bounds.has(other) and @is_solid(other) {
       @space.is_solid(@nearest_drawing(cell, other))
         and distance(@place_of(cell), @nearest_drawing(cell, other)) == @area.distance(cell, other)
     }
-  } by {
-    @draws_at_true_distance(cell, other)
   }
 
   @space.clearance(@place_of(cell), limit, guess)
@@ -73,11 +72,6 @@ spec fn Chart.nearest_drawing(self, cell: Cell, other: Cell) -> Cell {
     x: if (here.x - place.x).abs() <= (here.x - twin.x).abs() { place.x } else { twin.x },
     y: if (here.y - place.y).abs() <= (here.y - twin.y).abs() { place.y } else { twin.y },
   }
-}
-
-proof fn Chart.draws_at_true_distance(self, cell: Cell, other: Cell) {
-  require @area.bounds.has(cell) and @area.bounds.has(other)
-  claim distance(@place_of(cell), @nearest_drawing(cell, other)) == @area.distance(cell, other)
 }
 
 fn Chart.place_of(self, cell: Cell) -> Cell {
