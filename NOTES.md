@@ -25,6 +25,7 @@ None.
 - A wall acts as a line of barriers just outside the bounds would.
 - A wrapped edge is refused if its opposite isn't wrapped, or if that direction is fewer than 3 cells across.
 - Walkers jump across a seam. They jump right beside a wall too, unless they drift toward or away from it.
+- A jump of more than 256 cells is never more than half the bounds' shorter side, even among walls and seams. So a walker is slow to cross a very long, narrow tank.
 - A particle is lost when it steps over an open edge, is released onto a cell that isn't free, has another particle attach in its cell, or outlives its kind's lifetime.
 - Walkers pass through each other, so rule 2 is only about the cluster.
 - An arrival time is the number of moves that all walkers had made by then. A long jump is one move, so times give the order of arrival, and aren't physical time.

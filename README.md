@@ -26,7 +26,7 @@ fn main() {
 }
 ```
 
-The demo draws four scenes as SVG: `frost`, `coral`, `soot` and `stain`. Their setups, in demo/scenes.stet, show barriers, drift and kinds.
+The demo draws five scenes as SVG: `frost`, `coral`, `soot`, `stain` and `sill`. Their setups, in demo/scenes.stet, show barriers, drift, kinds, edges and a front.
 
     stet build demo/main.stet -o tmp/demo
     tmp/demo coral > tmp/coral.svg
@@ -36,9 +36,10 @@ The demo draws four scenes as SVG: `frost`, `coral`, `soot` and `stain`. Their s
 | Field | What it is | Default |
 |-|-|-|
 | `bounds` | The rectangle that everything is in, up to 2^30 cells from (0, 0). y grows downward. Empty space takes no memory. | |
+| `edges` | What each edge of the bounds is, as `Edges { left, top, right, bottom }`: `:open`, `:wall` or `:wrapped`. | All open |
 | `seeds` | The particles that the cluster starts from, each with a cell and a kind. | |
-| `barriers` | Cells that walkers can't enter and don't stick to. `frost.line(from, to)` makes a wall. | None |
-| `sources` | Each has a kind, a weight and a place. That's `:points(cells)`, or `:ring(gap)` for a circle that stays `gap` cells outside the cluster. | `:ring(5)` |
+| `barriers` | Cells that walkers can't enter and don't stick to. `frost.line(from, to)` makes a line of them. | None |
+| `sources` | Each has a kind, a weight and a place. That's `:points(cells)`, `:ring(gap)` for a circle that stays `gap` cells outside the cluster, or `:front(side, gap)` for a line that stays `gap` cells beyond it. | `:ring(5)` |
 | `kinds` | A kind is named by its position in this list. | One, with the defaults below |
 | `long_jumps` | Whether walkers may cross empty space in one move. | `true` |
 
@@ -50,19 +51,54 @@ The demo draws four scenes as SVG: `frost`, `coral`, `soot` and `stain`. Their s
 
 `Growth.new` fails with a `SetupError` that says what's wrong with a faulty setup.
 
+## Growing on a surface
+This grows frost from a sill, on a pane whose sides are joined, until it nears the top:
+
+```stet
+import local/frost { Bounds, Cell, Edges, Growth, OutOfRoom, Seed, Setup, Source }
+import random
+
+fn main() {
+  var growth = Growth.new(Setup {
+    bounds: Bounds { left: 0, top: 0, right: 799, bottom: 400 },
+    edges: Edges { left: :wrapped, top: :wall, right: :wrapped },
+    seeds: frost.line(Cell { x: 0, y: 400 }, Cell { x: 799, y: 400 }).map(cell => Seed { cell }),
+    sources: [Source { place: :front(:top, 5) }],
+  })
+
+  var rng = random.new(1)
+  growth.grow(40_000, () => rng.next()) catch OutOfRoom(_) {
+    Console.print("the pane is full, with {growth.tally().attached} particles")
+  }
+}
+```
+
+| Edge | What it does |
+|-|-|
+| `:open` | A walker that steps over it is lost. |
+| `:wall` | It acts as a line of barriers just outside the bounds would. A step toward it is a bump, and nothing sticks to it. |
+| `:wrapped` | A seam joins it to the opposite edge, which has to be wrapped too, with at least 3 cells across. The two end cells of a row or column then share a side, for every rule. |
+
+A front from the `:top` releases evenly across the whole width, on the row that's `gap` above the highest particle or seed. The `:bottom`, `:left` and `:right` work likewise, but not a side that's wrapped. A release is blocked if its cell isn't free, or if the line is outside the bounds.
+
+Once every source with a weight is a front that's outside, `grow` releases no more, and lets the walkers finish, within the patience. If it's then short of its count, it fails with `OutOfRoom`, and keeps what has grown.
+
+Every cell that's reported is inside the bounds, so use `cluster().unrolled()` to draw or measure a tree that crosses a seam. Rings ignore wrapping. A cluster that crosses a seam has particles at both ends, which can push a whole ring out of the bounds, so use a front or points with one.
+
 ## Growing
 | Call | What it does |
 |-|-|
-| `grow(count, roll, crowd: 1, patience: 10_000_000)` | Attaches `count` more particles, with `crowd` walking at once. `roll` returns 64 random bits. It fails with `Stalled` if `patience` moves and releases in a row attach nothing, and keeps what has grown. The whole crowd shares that patience, so raise it for a large one. |
+| `grow(count, roll, crowd: 1, patience: 10_000_000)` | Attaches `count` more particles, with `crowd` walking at once. `roll` returns 64 random bits. It fails with `Stalled` if `patience` moves and releases in a row attach nothing, or with `OutOfRoom` as above, and keeps what has grown. The whole crowd shares that patience, so raise it for a large one. |
 | `release(bits)`, `release_at(cell, kind)` | Starts one walker, from a source or in a cell of your choice. |
 | `advance(bits)` | Moves the next walker, and returns what happened, as an animation would need. |
 | `tally()`, `losses`, `walkers`, `time` | How many were released, attached, lost and are walking, why they were lost, where the walkers are, and how many moves have been made. |
 | `cluster().particles` | Each one's `cell`, `kind`, `parent` and `arrived` time, in order of arrival. A particle's id is its position here. |
 | `cluster().at(cell)`, `children()`, `roots()`, `branch_sizes()` | The particle in a cell, and each particle's children, seed and branch size (itself included). |
+| `cluster().unrolled()` | Each particle's position with its tree in one piece. A seed's is its cell. Any other's is one step from its parent's, in the direction in which they touch, so it may be outside the bounds. |
 | `cluster().fractal_dimension()` | How the largest tree's radius grew with its size. It's from 1 to 2, or none, as below. |
 
 ## The dimension
-The dimension comes from a fit of the largest tree's size against its radius, as it grew. For classic frost it averages 1.7, give or take 0.1 at 1,000 particles and 0.05 at 50,000.
+The dimension comes from a fit of the largest tree's size against its radius, as it grew, measured on unrolled positions. For classic frost it averages 1.7, give or take 0.1 at 1,000 particles and 0.05 at 50,000.
 
 | The fit | The dimension that's given |
 |-|-|
@@ -78,6 +114,8 @@ The number comes from how the tree grew, and not from its final shape. So among 
 ## Long jumps and speed
 A layered map says how large an empty square surrounds a walker. The walker then jumps to that square's edge, with the odds that single steps would have had, including drift. Beyond a radius of 256, it lands on one of 2,044 evenly spaced cells of the edge.
 
+The square may cross a seam. It may cross a wall too, and the landing is then mirrored back, unless the walker drifts toward or away from that wall. So walls are far faster than barriers: 30,000 particles on a bed 999 cells wide take 4.4 million moves between walls or seams, and 361 million between barriers.
+
 A jump counts as one move, so the odds are those of single steps only for a walker that's alone and has time to spare. With one seed at (0, 0), bounds of radius 200 and a `lifetime` of 200, 7,038 of 20,000 separate walkers from (30, 0) attached with long jumps, and 13 without. Even the default lifetime runs out by single steps on walks of about 1,000 cells. In the same way, `patience` goes further with jumps, and in a `crowd` they change which walker arrives first.
 
 A million particles of classic frost take about 11 seconds on one core, and 130 MB. Walkers move slowly beside anything that they don't stick to, so low chances cost more, and so do long barriers: a walker that reaches one spends about as many moves as the barrier has cells, or more. Drift limits the length of a jump, so with drift keep the bounds fairly close, or the walkers that miss will use up the patience.
@@ -87,38 +125,41 @@ These hold for any setup and any random numbers, in every call that doesn't pani
 
 The start:
 - `Growth.new` refuses a setup exactly when it's faulty, as `Setup.is_valid` in setup.stet defines that. Which error it gives is only tested.
-- A new cluster is the setup's seeds, with their cells and kinds, in the order listed and each once. The bounds, barriers and kinds are the setup's, and never change.
+- A new cluster is the setup's seeds, with their cells and kinds, in the order listed and each once. The bounds, edges, barriers, sources and kinds are the setup's, and never change.
 
 The cluster:
-- Every attached particle shares a side with its recorded parent, which arrived earlier. Only seeds have no parent, and the others are listed in order of arrival time.
+- Every attached particle shares a side with its recorded parent, perhaps across a seam, and that parent arrived earlier. Only seeds have no parent, and the others are listed in order of arrival time.
 - A particle never changes once it has arrived, whichever method is called.
 - No cell holds two particles of the cluster, and none is on a barrier or outside the bounds.
 - `children` and `roots` follow the recorded parents, and a branch's size is one more than the number of its particle's descendants.
+- A seed's unrolled position is its cell, and any other's is one step from its parent's, in the direction in which they touch. If nothing wraps, each is the particle's cell.
 - A dimension that's given is from 1 to 2. Its value, and when there is none, are only tested.
 
 A move:
-- A long jump never passes through the cluster or a barrier: the whole square from its start out to its landing is empty. A step goes to a free cell beside the walker.
+- A long jump never passes through the cluster or a barrier: it ends on a free cell, within a square around its start that's empty on both sides of any seam and crosses no open edge. If that square is inside the bounds, it ends on the square's edge. A step goes to a free cell beside the walker, so every walker is inside the bounds.
 - A walker never attaches to a kind for which its chance is 0. Beside a particle for which its chance is 1, it attaches on that move, though perhaps to another neighbor, unless it has expired or been buried.
 - Position doesn't decide between two sides with the same chance. A roll puts the sides in an order, and if those two trade places in it, they trade the walker too. That all orders are equally likely, and that each side is given its own neighbor's chance, is only tested.
 - An attached particle has its walker's cell and kind, and the time of that move.
 - Walkers take turns: all who are walking when a round begins move once, before anyone else does.
 - `advance` reports the move that it made, and leaves the other walkers as they were, except that the last takes the place of one that leaves.
-- A walker expires exactly when it has used up its lifetime, and is otherwise buried exactly when a particle has its cell. It only escapes from the edge of the bounds, and only bumps beside something solid. That the step was toward that edge or obstacle is only tested.
+- A walker expires exactly when it has used up its lifetime, and is otherwise buried exactly when a particle has its cell. It only escapes by a step over an open edge, so never through a wall or a seam. It only bumps by a step toward a wall, or beside something solid. That the step was toward that obstacle is only tested.
 
 The counts:
 - Released particles always equal those attached, lost and still walking. Each loss is counted once, under the cause that's reported.
 - `release_at` starts a walker of that kind in that cell if it's free, and otherwise counts it as blocked. `release` does the same for some cell and kind, and its choice is only tested.
-- `grow` ends, if `roll` does. It attaches exactly `count`, or fewer if it stalls.
+- `grow` ends, if `roll` does. It attaches exactly `count`, or fewer if it stalls or runs out of room.
+- When `grow` falls short, it says that it ran out of room exactly if every source with a weight is a front that the cluster has pushed out of the bounds. By then the walkers have all finished, or it has made at least `patience` moves. A call that starts without room releases nothing. That releases also stop partway through a call is only tested.
 - `grow` only stalls after at least `patience` moves and releases. If a walker from before the call is still there, at least (`patience` - `crowd`) / 3 of those were moves. That the patience starts again with each particle, and that the `crowd` is kept full, is only tested.
 
 `grow` is proved for a `roll` that may return any numbers at all, in proved.stet. The compiler also checks that growing reads no clock, file or random numbers of its own.
 
 ## What's only tested
-- All odds, apart from sticking chances of 0 and 1: those of steps, jumps, sticking, the choice of parent and sources. That includes following the right kind's drift, and taking long jumps at all.
+- All odds, apart from sticking chances of 0 and 1: those of steps, jumps, sticking, the choice of parent and sources. That includes following the right kind's drift, and taking long jumps at all, across seams and beside walls too.
 - That those who catch a walker share it evenly. The counts are compared exactly with a plain model, for chances in quarters.
-- That long jumps keep the odds of single steps. One jump is compared with a plain step-by-step calculation to within 1e-9 up to a radius of 64, and by its averages beyond that. Whole walks of a lone walker are compared with a plain model by their last cell and their parent, with jumps and without, around seeds and around a cluster that has grown.
+- That long jumps keep the odds of single steps. One jump is compared with a plain step-by-step calculation to within 1e-9 up to a radius of 64, and by its averages beyond that. Whole walks of a lone walker are compared with a plain model by their last cell and their parent, with jumps and without, around seeds and around a cluster that has grown. With jumps, they're also compared among walls and seams.
+- That a seam can't be seen. Sliding a whole setup along a wrapped direction gives the same particles, slid, for the same random numbers. Frost that's rebuilt across a seam keeps its dimension.
 - Where that stops: tests/move_counts.tests shows a lifetime, a crowd and a patience each giving other results with jumps than without.
-- Where the rings are, `line`, and the dimension's fit and what's given for each fit.
-- That the same numbers grow the same cluster, by `grow` or by `release` and `advance`. tests/regrowing.tests records the cells, kinds and times of three growths, so that a change to the package can't alter them unnoticed.
+- Where the rings are, where a front releases, `line`, and the dimension's fit and what's given for each fit.
+- That the same numbers grow the same cluster, by `grow` or by `release` and `advance`. tests/regrowing.tests records the cells, kinds and times of three growths, and the parents of two, so that a change to the package can't alter them unnoticed.
 
 Nothing is proved about panics. Indexes and arithmetic are checked at run time, and a `crowd` of 0, or an unknown kind in `release_at`, panics.
