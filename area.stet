@@ -1,6 +1,5 @@
 // The bounds together with their edges, which decide what lies beyond the last cell.
 
-import hint
 import ./grid { Bounds, Cell, Side, distance }
 
 pub type Edge =
@@ -77,7 +76,7 @@ fn Axis.fold(self, at: Int) -> Int {
 }
 
 // A move in a plain area, whose edges are all open, should pay nothing for the other sorts. So the
-// methods that a move calls test that flag, and keep the rest of their work out of line.
+// methods that a move calls test that flag first.
 internal data Area { bounds: Bounds, edges: Edges, is_plain: Bool }
   where x_axis_of(bounds, edges).is_sound()
     and y_axis_of(bounds, edges).is_sound()
@@ -117,12 +116,7 @@ internal fn Area.neighbor(self, cell: Cell, side: Side) -> Cell {
   }
 
   next = cell.neighbor(side)
-  if @is_plain { next } else { @around_seam(next, side) }
-}
-
-fn Area.around_seam(self, next: Cell, side: Side) -> Cell {
-  hint.no_inline()
-  if @bounds.has(next) or @edges.at(side) != :wrapped { return next }
+  if @is_plain or @bounds.has(next) or @edges.at(side) != :wrapped { return next }
   Cell { x: next.x - side.dx * @x_axis().size(), y: next.y - side.dy * @y_axis().size() }
 }
 
@@ -155,11 +149,7 @@ pub spec fn Area.encloses(self, cell: Cell, radius: Int) -> Bool {
 internal fn Area.room(self, cell: Cell, drift_x: F64, drift_y: F64) -> Int {
   claim @encloses(cell, result)
 
-  if @is_plain { @bounds.margin(cell) } else { @room_among_edges(cell, drift_x, drift_y) }
-}
-
-fn Area.room_among_edges(self, cell: Cell, drift_x: F64, drift_y: F64) -> Int {
-  hint.no_inline()
+  if @is_plain { return @bounds.margin(cell) }
   min(@x_axis().room(cell.x, drift_x), @y_axis().room(cell.y, drift_y))
 }
 
@@ -171,11 +161,6 @@ internal fn Area.fold(self, landing: Cell) -> Cell {
     if @bounds.has(from) { @distance(from, result) <= distance(from, landing) }
   }
 
-  if @is_plain { landing } else { @fold_in(landing) }
-}
-
-fn Area.fold_in(self, landing: Cell) -> Cell {
-  hint.no_inline()
-  if @bounds.has(landing) { return landing }
+  if @is_plain or @bounds.has(landing) { return landing }
   Cell { x: @x_axis().fold(landing.x), y: @y_axis().fold(landing.y) }
 }

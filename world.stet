@@ -163,7 +163,7 @@ internal spec fn World.is_beside_solid(self, cell: Cell) -> Bool {
 // Decides the next move of a walker in this cell. The roll's low half decides whether it sticks.
 // Its high half picks the parent if it does, and otherwise steers it. `level` remembers how much
 // room the walker had last time, which only speeds up the search.
-internal fn World.next_move(
+internal inline fn World.next_move(
   self,
   cell: Cell,
   edit level: Level,
