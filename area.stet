@@ -122,11 +122,11 @@ internal fn Area.neighbor(self, cell: Cell, side: Side) -> Cell {
 
 // Whether a step from the cell toward this side meets an edge of this sort.
 internal spec fn Area.meets(self, cell: Cell, side: Side, edge: Edge) -> Bool {
-  @edges.at(side) == edge and match side {
-    :left => cell.x == @bounds.left
-    :right => cell.x == @bounds.right
-    :top => cell.y == @bounds.top
-    :bottom => cell.y == @bounds.bottom
+  match side {
+    :left => cell.x == @bounds.left and @edges.left == edge
+    :right => cell.x == @bounds.right and @edges.right == edge
+    :top => cell.y == @bounds.top and @edges.top == edge
+    :bottom => cell.y == @bounds.bottom and @edges.bottom == edge
   }
 }
 
