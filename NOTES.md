@@ -11,14 +11,17 @@ None.
 5. Long jumps only save time: a particle ends up where it would have by single steps, with the same odds. That holds for a walker that's alone, and whose lifetime wouldn't have run out by single steps. It stops there because a jump counts as one move:
    - With jumps, a walker gets farther before it expires, and before `grow` runs out of patience.
    - In a crowd, jumps change who arrives first, and so the cluster that the others meet.
+   - If a seed is planted partway through a walk, the walker has got farther by then with jumps. From where it is, the odds are those of single steps again.
 
    Also, a jump of more than 256 cells lands on one of 2,044 evenly spaced cells, and not on any cell of its square's edge.
-6. The same setup and the same random numbers grow the same cluster.
+6. The same setup and the same random numbers grow the same cluster, if the same seeds are planted at the same points.
 7. Neighbors that have the same chance of catching a walker are equally likely to be its parent, wherever they are. The choice has 32 random bits, so their chances are equal to within 1e-8.
 8. A dimension that's given is from 1 to 2.
 9. A seam can't be seen. Sliding the cluster, the barriers and a walker together along a wrapped direction changes neither the odds of where that walker ends among them, nor the dimension.
 10. Nothing escapes through a wall or a wrapped edge, and every cell that's reported for a walker or a particle is inside the bounds.
 11. A setup with open edges and no front grows what it did before there were others: the same cluster, parents, times and tally for the same random numbers, as fast.
+12. Planting leaves the particles that were already there with their ids, cells, kinds, parents and arrival times. A seed that's refused changes nothing.
+13. A growth in which nothing is planted is what it was before seeds could be planted, for the same random numbers, and as fast.
 
 ## Other rules
 - Touching is sharing a side. A corner doesn't count. The two end cells of a wrapped row or column share a side, for every rule.
@@ -26,15 +29,18 @@ None.
 - A wrapped edge is refused if its opposite isn't wrapped, or if that direction is fewer than 3 cells across.
 - Walkers jump across a seam. They jump right beside a wall too, unless they drift toward or away from it.
 - A jump of more than 256 cells is never more than half the bounds' shorter side, even among walls and seams. So a walker is slow to cross a very long, narrow tank.
-- A particle is lost when it steps over an open edge, is released onto a cell that isn't free, has another particle attach in its cell, or outlives its kind's lifetime.
+- A particle is lost when it steps over an open edge, is released onto a cell that isn't free, has another particle attach or a seed planted in its cell, or outlives its kind's lifetime.
 - Walkers pass through each other, so rule 2 is only about the cluster.
 - An arrival time is the number of moves that all walkers had made by then. A long jump is one move, so times give the order of arrival, and aren't physical time.
-- Seeds count as neither released nor attached. They are in the cluster from time 0, and have no parent.
-- Seeds come first in the cluster, in the order listed. One that is listed twice counts once, unless the kinds differ, which is refused.
+- Seeds count as neither released nor attached. They have no parent, whether they're the setup's or planted.
+- The setup's seeds are in the cluster from time 0, and come first, in the order listed. One that is listed twice counts once, unless the kinds differ, which is refused.
+- A planted seed takes the next id. Planting isn't a move and uses no random numbers, so the seed's arrival time is the number of moves so far, which it may share with the particle before it.
+- Planting is refused outside the bounds (even beyond a seam), with an unknown kind, on a barrier, or in a cell that the cluster has, even for a seed of the same kind. The reason given is the first of those that applies.
+- A walker doesn't stop a seed from being planted in its cell, and is buried by it. A seed that's planted beside the cluster still starts a tree of its own.
 - Seeds, barriers and release points outside the bounds are refused, and so is a seed on a barrier.
 - A release onto a barrier, into the cluster or from a part of a ring that is out of bounds counts as released and lost.
 - A ring that starts outside the bounds is accepted, since someone who releases every walker by hand never uses it. Every release from the part that's outside is blocked, so `grow` may stall.
-- Rings are centered on the middle of the smallest rectangle that holds the seeds. They ignore wrapping.
+- Rings are centered on the middle of the smallest rectangle that holds the setup's seeds. A planted seed widens them as any particle does, and doesn't move their center. They ignore wrapping.
 - A front releases evenly along the whole line that's its gap beyond the cluster's outermost particle on its side, seeds included. The release is blocked if that line is outside the bounds.
 - A front from a wrapped side is refused, even with a weight of 0. One that starts outside the bounds is accepted.
 - There's no room once every source with a weight above 0 is a front whose line is outside. `grow` then releases no more, and moves the walkers that are left. If it's short of its count when they're gone or the patience is spent, it has run out of room, and hasn't stalled.
