@@ -131,7 +131,10 @@ pub fn Growth.new(setup: Setup) -> Growth fails SetupError uses nothing {
   }
 
   // Its cluster is the seeds, and no seed loses its cell or its kind to another listing.
-  claim if succeeds { result.cluster().particles == world.planted(setup.seeds) }
+  claim if succeeds {
+    result.cluster().particles == world.listed_particles(setup.seeds)
+  }
+
   claim if succeeds {
     every seed in setup.seeds {
       result.cluster().at(seed.cell) is some(id)

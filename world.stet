@@ -59,7 +59,7 @@ internal fn World.new(setup: Setup) -> World {
   proved require every cell in setup.barriers { setup.bounds.has(cell) }
   claim result.area.bounds == setup.bounds and result.area.edges == setup.edges
   claim every cell: Cell { result.barriers.has(cell) == setup.barriers.has(cell) }
-  claim result.cluster.particles == planted(setup.seeds)
+  claim result.cluster.particles == listed_particles(setup.seeds)
 
   whole = Area.new(setup.bounds, setup.edges)
   var map = Chart.new(whole, setup.seeds[0].cell, highest_level(setup))
@@ -88,7 +88,7 @@ internal fn World.new(setup: Setup) -> World {
 
 // The particles that these seeds become, in the order listed. A cell's first listing is its only
 // one.
-pub spec fn planted(seeds: [Seed]) -> [Particle] {
+pub spec fn listed_particles(seeds: [Seed]) -> [Particle] {
   claim every particle in result {
     particle.parent is none
       and particle.arrived == 0
@@ -100,7 +100,7 @@ pub spec fn planted(seeds: [Seed]) -> [Particle] {
   }
 
   last = seeds.last() else return []
-  earlier = planted(seeds[..seeds.size - 1])
+  earlier = listed_particles(seeds[..seeds.size - 1])
   if any particle in earlier { particle.cell == last.cell } { return earlier }
   earlier + [Particle { cell: last.cell, kind: last.kind, parent: none, arrived: 0 }]
 }
