@@ -4,7 +4,7 @@ import ./area { Area }
 import ./dimension
 import ./grid { Cell, Side }
 
-// A seed has no parent, and arrived at time 0.
+// A seed has no parent. It arrived when it was planted, or at time 0 if it was in the setup.
 pub data Particle { cell: Cell, kind: Size, parent: Size?, arrived: Int }
 
 pub type Cluster {
@@ -19,7 +19,7 @@ pub type Cluster {
         and @area.touches(particle.cell, @particles[parent].cell)
         and @particles[parent].arrived < particle.arrived
     } else {
-      particle.arrived == 0
+      particle.arrived >= 0
     }
   }
 
@@ -66,7 +66,7 @@ internal spec fn Cluster.can_add(self, particle: Particle) -> Bool {
         and @area.touches(particle.cell, @particles[parent].cell)
         and @particles[parent].arrived < particle.arrived
     } else {
-      particle.arrived == 0
+      particle.arrived >= 0
     }
 }
 

@@ -32,6 +32,7 @@ pub type Losses = growth.Losses
 pub type Tally = growth.Tally
 pub type Stalled = growth.Stalled
 pub type OutOfRoom = growth.OutOfRoom
+pub type PlantError = growth.PlantError
 
 pub type Cluster = cluster.Cluster
 pub type Particle = cluster.Particle

@@ -42,13 +42,27 @@ OutOfRoom is Shown {
   fn text(self) -> Text { "ran out of room, since every front is outside the bounds" }
 }
 
-// Its methods say `uses nothing`, so that only the setup and the rolls can decide what grows.
+// Why a seed can't be planted.
+pub type PlantError = outside_bounds(Cell) | unknown_kind(Size) | on_barrier(Cell) | occupied(Cell)
+
+PlantError is Shown {
+  fn text(self) -> Text {
+    match self {
+      :outside_bounds(cell) => "({cell.x}, {cell.y}) is outside the bounds"
+      :unknown_kind(kind) => "there is no kind {kind}"
+      :on_barrier(cell) => "({cell.x}, {cell.y}) is on a barrier"
+      :occupied(cell) => "({cell.x}, {cell.y}) is already in the cluster"
+    }
+  }
+}
+
+// Its methods say `uses nothing`, so that only the setup and the calls can decide what grows.
 pub type Growth {
   world: World,
   sources: Sources,
   kinds: List<Kind>,
   motions: List<Motion>,  // There's one for each kind.
-  seed_count: Size,
+  seed_count: Size,       // The setup's, and those that have been planted.
   released: Int = 0,
   // The walkers from `turn` up to `round_end` have yet to move in this round. Newcomers wait for
   // the next, or a stream of them could keep it from ending.
@@ -62,12 +76,11 @@ pub type Growth {
   // Released particles always equal those attached, lost and still walking.
   claim @released == @world.cluster.particles.size - @seed_count + @losses.total() + @walkers.size
 
-  // The seeds come first, and every other particle has a parent.
-  claim @seed_count <= @world.cluster.particles.size
-  claim every id, particle in @world.cluster.particles {
-    (particle.parent is none) == (id < @seed_count) and particle.arrived <= @time
-  }
+  // Only seeds have no parent, and only planting adds one.
+  claim @seed_count == @world.cluster.particles.count(particle => particle.parent is none)
+  claim every method except [plant] { @seed_count == old @seed_count }
 
+  claim every particle in @world.cluster.particles { particle.arrived <= @time }
   claim @time >= 0
   claim @turn <= @round_end <= @walkers.size
   claim every walker in @walkers { @world.is_open(walker.cell) and walker.kind < @kinds.size }
@@ -82,10 +95,11 @@ pub type Growth {
     }
   }
 
-  // After the seeds, ids and arrival times give the same order, with no ties.
-  claim every later in @seed_count..@world.cluster.particles.size {
-    every earlier in 0..later {
-      @world.cluster.particles[earlier].arrived < @world.cluster.particles[later].arrived
+  // Ids and arrival times give the same order. Only a seed can share its time with an earlier
+  // particle.
+  claim every id, later in @world.cluster.particles {
+    every earlier in @world.cluster.particles[..id] {
+      earlier.arrived < later.arrived or (later.parent is none and earlier.arrived == later.arrived)
     }
   }
 
@@ -105,7 +119,6 @@ pub spec fn Growth.continues(self, earlier: Growth) -> Bool {
   before = earlier.world.cluster.particles
   before.size <= @world.cluster.particles.size
     and @world.cluster.particles[..before.size] == before
-    and @seed_count == earlier.seed_count
     and @world.area == earlier.world.area
     and identical(@world.barriers, earlier.world.barriers)
     and @sources.list == earlier.sources.list
@@ -169,6 +182,21 @@ pub fn Growth.tally(self) -> Tally {
     lost: @losses.total(),
     walking: @walkers.size,
   }
+}
+
+// Adds a seed to the cluster, and returns its id. This isn't a move, so the seed arrives at the
+// current time. A walker that's in its cell is buried. If the seed is refused, nothing changes.
+pub fn Growth.plant(edit self, cell: Cell, kind: Size = 0) -> Size fails PlantError uses nothing {
+  if not @world.area.bounds.has(cell) { fail :outside_bounds(cell) }
+  if kind >= @kinds.size { fail :unknown_kind(kind) }
+  if @world.barriers.has(cell) { fail :on_barrier(cell) }
+  if @world.cluster.at(cell) is not none { fail :occupied(cell) }
+
+  id = @world.cluster.particles.size
+  @world.add(Particle { cell, kind, parent: none, arrived: @time })
+  @sources.stay_beyond(cell)
+  @seed_count += 1
+  id
 }
 
 // Releases and moves walkers until `count` more have attached. Each call of `roll` has to return 64

@@ -20,7 +20,7 @@ pub data Seed { cell: Cell, kind: Size = 0 }
 pub data Source { place: Place, kind: Size = 0, weight: u32 = 1 }
 
 // `:points` releases at any one of its cells. `:ring` releases on a circle around the middle of the
-// seeds, which stays this many cells beyond the cluster's farthest particle. `:front`
+// setup's seeds, which stays this many cells beyond the cluster's farthest particle. `:front`
 // releases all along the row or column that stays this many cells beyond the cluster on one side.
 pub type Place = points(List<Cell>) | ring(u32) | front(Side, u32)
 

@@ -21,7 +21,7 @@ pub type Outcome =
 pub type Loss =
   | escaped  // It stepped over an open edge.
   | blocked  // It was released onto a barrier, into the cluster or outside the bounds.
-  | buried   // Another particle attached in its cell.
+  | buried   // Another particle attached in its cell, or a seed was planted there.
   | expired  // It used up its kind's lifetime.
 
 internal type World {
