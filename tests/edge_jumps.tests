@@ -122,3 +122,31 @@ test "sliding everything along a wrapped direction slides what grows, and change
   expect after.cluster().particles
     == before.cluster().particles.map(p => frost.Particle { ..p, cell: slid(p.cell, dx, dy) })
 }
+
+// The latecomer is too far from the other seeds for their 30 particles to have taken its cell. Its
+// tree may cover the source, so this makes a fixed number of moves, where `grow` would stall.
+fn slid_with_latecomer(dx: Int, dy: Int, ends: Edge, seed: Int) -> Growth {
+  var growth = slid_growth(dx, dy, ends, seed), rng = random.new(seed)
+  _ = growth.plant(slid(cell(20, 4), dx, dy))
+  for _ in 0..1000 {
+    if growth.walkers.is_empty() { growth.release(rng.next()) }
+    _ = growth.advance(rng.next())
+  }
+
+  growth
+}
+
+test "sliding a planted seed too slides what grows on it" (
+  dx: i8,
+  shift: i8,
+  ends: Edge,
+  seed: u32,
+) {
+  set_time_limit(120s)
+  dy = if ends == :wrapped { Int(shift) } else { 0 }
+  before = slid_with_latecomer(0, 0, ends, seed)
+  after = slid_with_latecomer(dx, dy, ends, seed)
+  expect after.losses == before.losses
+  expect after.cluster().particles
+    == before.cluster().particles.map(p => frost.Particle { ..p, cell: slid(p.cell, dx, dy) })
+}

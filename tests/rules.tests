@@ -79,15 +79,40 @@ test "every move keeps the rules among walls and seams" (scene: Scene, crowd: Cr
   expect_rules_kept(scene.setup(), crowd, seed)
 }
 
-fn expect_rules_kept(setup: Setup, crowd: Crowd, seed: u32) {
+test "every move keeps the rules while seeds are planted" (scene: Scene, crowd: Crowd, seed: u32) {
+  expect_rules_kept(scene.setup(), crowd, seed, is_planting: true)
+}
+
+// A seed near one of these cells. It may be outside the bounds, or of a kind that no scene has.
+fn seed_near(cells: [Cell], edit rng: random.Rng) -> Seed {
+  Cell { x, y } = rng.choice(cells) else panic("there are cells")
+  reach = rng.choice([0, 1, 4, 30]) else panic("there are reaches")
+  Seed {
+    cell: Cell { x: x + rng.below(2 * reach + 1) - reach, y: y + rng.below(2 * reach + 1) - reach },
+    kind: rng.below(3),
+  }
+}
+
+fn expect_rules_kept(setup: Setup, crowd: Crowd, seed: u32, is_planting: Bool = false) {
   edges = setup.edges
   var growth = Growth.new(setup), rng = random.new(seed)
   var particles =
     setup.seeds.map(s => Particle { cell: s.cell, kind: s.kind, parent: none, arrived: 0 })
   var solid = setup.barriers + setup.seeds.map(s => s.cell)
-  var walking = Map<Int, (Cell, Size)>(), released = 0, lost = 0, time = 0
+  var walking = Map<Int, (Cell, Size)>(), released = 0, attached = 0, lost = 0, time = 0
   for _ in 0..1000 {
-    if walking.size < crowd {
+    if is_planting and rng.chance(0.05) {
+      is_by_walker = not walking.is_empty() and rng.chance(0.5)
+      near = if is_by_walker { walking.values().map(((cell, _)) => cell) } else { solid }
+      Seed { cell, kind } = seed_near(near, edit rng)
+      if setup.bounds.has(cell) and kind < 2 and not solid.has(cell) {
+        expect growth.plant(cell, kind) == particles.size
+        particles.push(Particle { cell, kind, parent: none, arrived: time })
+        solid.push(cell)
+      } else {
+        expect growth.plant(cell, kind) fails _
+      }
+    } else if walking.size < crowd {
       // Some rolls are the extremes, which a fair generator would never give.
       growth.release(rng.choice([0, 0xffff_ffff_ffff_ffff, rng.next(), rng.next()]) else 0)
       if growth.walkers.first_where(walker => walker.id == released) is some(walker) {
@@ -123,6 +148,7 @@ fn expect_rules_kept(setup: Setup, crowd: Crowd, seed: u32) {
           expect setup.kinds[kind].sticks_to[particles[parent].kind] > 0.0
           particles.push(Particle { cell: from, kind, parent, arrived: time })
           solid.push(from)
+          attached += 1
           walking.swap_remove(move.walker)
         }
         :lost(loss) => {
@@ -134,7 +160,6 @@ fn expect_rules_kept(setup: Setup, crowd: Crowd, seed: u32) {
       }
     }
 
-    attached = particles.size - setup.seeds.size
     expect growth.tally() == frost.Tally { released, attached, lost, walking: walking.size }
   }
 
