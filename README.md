@@ -37,7 +37,7 @@ The demo draws five scenes as SVG: `frost`, `coral`, `soot`, `stain` and `sill`.
 |-|-|-|
 | `bounds` | The rectangle that everything is in, up to 2^30 cells from (0, 0). y grows downward. Empty space takes no memory. | |
 | `edges` | What each edge of the bounds is, as `Edges { left, top, right, bottom }`: `:open`, `:wall` or `:wrapped`. | All open |
-| `seeds` | The particles that the cluster starts from, each with a cell and a kind. | |
+| `seeds` | The particles that the cluster starts from, each with a cell and a kind. More can be planted later. | |
 | `barriers` | Cells that walkers can't enter and don't stick to. `frost.line(from, to)` makes a line of them. | None |
 | `sources` | Each has a kind, a weight and a place. That's `:points(cells)`, `:ring(gap)` for a circle that stays `gap` cells outside the cluster, or `:front(side, gap)` for a line that stays `gap` cells beyond it. | `:ring(5)` |
 | `kinds` | A kind is named by its position in this list. | One, with the defaults below |
@@ -91,11 +91,16 @@ Every cell that's reported is inside the bounds, so use `cluster().unrolled()` t
 | `grow(count, roll, crowd: 1, patience: 10_000_000)` | Attaches `count` more particles, with `crowd` walking at once. `roll` returns 64 random bits. It fails with `Stalled` if `patience` moves and releases in a row attach nothing, or with `OutOfRoom` as above, and keeps what has grown. The whole crowd shares that patience, so raise it for a large one. |
 | `release(bits)`, `release_at(cell, kind)` | Starts one walker, from a source or in a cell of your choice. |
 | `advance(bits)` | Moves the next walker, and returns what happened, as an animation would need. |
+| `plant(cell, kind)` | Adds a seed between any two other calls, and returns its id. It fails with a `PlantError`, and changes nothing, if the seed is `:outside_bounds`, of an `:unknown_kind`, `:on_barrier` or in a cell that's `:occupied` by the cluster. |
 | `tally()`, `losses`, `walkers`, `time` | How many were released, attached, lost and are walking, why they were lost, where the walkers are, and how many moves have been made. |
 | `cluster().particles` | Each one's `cell`, `kind`, `parent` and `arrived` time, in order of arrival. A particle's id is its position here. |
 | `cluster().at(cell)`, `children()`, `roots()`, `branch_sizes()` | The particle in a cell, and each particle's children, seed and branch size (itself included). |
 | `cluster().unrolled()` | Each particle's position with its tree in one piece. A seed's is its cell. Any other's is one step from its parent's, in the direction in which they touch, so it may be outside the bounds. |
 | `cluster().fractal_dimension()` | How the largest tree's radius grew with its size. It's from 1 to 2, or none, as below. |
+
+A planted seed takes the next id and has no parent, so only the setup's seeds are sure to come first. Planting isn't a move and uses no random numbers. The seed's arrival time is the number of moves so far, which it may share with the particle before it. From then on it's a seed like any other, and isn't counted in the tally. A walker that's in its cell is buried.
+
+Fronts and rings stay beyond a planted seed, and rings keep the center that the setup's seeds gave them. So a seed that's planted near an edge can push a front out of the bounds, or some or all of a ring.
 
 ## The dimension
 The dimension comes from a fit of the largest tree's size against its radius, as it grew, measured on unrolled positions. For classic frost it averages 1.7, give or take 0.1 at 1,000 particles and 0.05 at 50,000.
@@ -116,7 +121,7 @@ A layered map says how large an empty square surrounds a walker. The walker then
 
 The square may cross a seam. It may cross a wall too, and the landing is then mirrored back, unless the walker drifts toward or away from that wall. So walls are far faster than barriers: 30,000 particles on a bed 999 cells wide take 4.4 million moves between walls or seams, and 361 million between barriers.
 
-A jump counts as one move, so the odds are those of single steps only for a walker that's alone and has time to spare. With one seed at (0, 0), bounds of radius 200 and a `lifetime` of 200, 7,038 of 20,000 separate walkers from (30, 0) attached with long jumps, and 13 without. Even the default lifetime runs out by single steps on walks of about 1,000 cells. In the same way, `patience` goes further with jumps, and in a `crowd` they change which walker arrives first.
+A jump counts as one move, so the odds are those of single steps only for a walker that's alone and has time to spare. With one seed at (0, 0), bounds of radius 200 and a `lifetime` of 200, 7,038 of 20,000 separate walkers from (30, 0) attached with long jumps, and 13 without. Even the default lifetime runs out by single steps on walks of about 1,000 cells. In the same way, `patience` goes further with jumps, in a `crowd` they change which walker arrives first, and a walker has got farther by the time that a seed is planted.
 
 A million particles of classic frost take about 11 seconds on one core, and 130 MB. Walkers move slowly beside anything that they don't stick to, so low chances cost more, and so do long barriers: a walker that reaches one spends about as many moves as the barrier has cells, or more. Drift limits the length of a jump, so with drift keep the bounds fairly close, or the walkers that miss will use up the patience.
 
@@ -128,12 +133,17 @@ The start:
 - A new cluster is the setup's seeds, with their cells and kinds, in the order listed and each once. The bounds, edges, barriers, sources and kinds are the setup's, and never change.
 
 The cluster:
-- Every attached particle shares a side with its recorded parent, perhaps across a seam, and that parent arrived earlier. Only seeds have no parent, and the others are listed in order of arrival time.
+- Every attached particle shares a side with its recorded parent, perhaps across a seam, and that parent arrived earlier. Only seeds have no parent. Particles are listed in order of arrival time, and only a seed can share its time with an earlier one.
 - A particle never changes once it has arrived, whichever method is called.
 - No cell holds two particles of the cluster, and none is on a barrier or outside the bounds.
 - `children` and `roots` follow the recorded parents, and a branch's size is one more than the number of its particle's descendants.
 - A seed's unrolled position is its cell, and any other's is one step from its parent's, in the direction in which they touch. If nothing wraps, each is the particle's cell.
 - A dimension that's given is from 1 to 2. Its value, and when there is none, are only tested.
+
+Planting:
+- `plant` succeeds exactly when the kind is known and the cell is inside the bounds, with no barrier or particle in it. Otherwise nothing changes, and the reason that it gives is true. Which of several it gives is only tested.
+- The seed has the next id, its cell and kind, no parent, and the current time. The time, the tally, the losses, the walkers and their turns stay as they were. No other call adds a seed.
+- The rules for the cluster, a move and the counts cover planted seeds too.
 
 A move:
 - A long jump never passes through the cluster or a barrier: it ends on a free cell, within a square around its start that's empty on both sides of any seam and crosses no open edge. If that square is inside the bounds, it ends on the square's edge. A step goes to a free cell beside the walker, so every walker is inside the bounds.
@@ -157,9 +167,10 @@ The counts:
 - All odds, apart from sticking chances of 0 and 1: those of steps, jumps, sticking, the choice of parent and sources. That includes following the right kind's drift, and taking long jumps at all, across seams and beside walls too.
 - That those who catch a walker share it evenly. The counts are compared exactly with a plain model, for chances in quarters.
 - That long jumps keep the odds of single steps. One jump is compared with a plain step-by-step calculation to within 1e-9 up to a radius of 64, and by its averages beyond that. Whole walks of a lone walker are compared with a plain model by their last cell and their parent, with jumps and without, around seeds and around a cluster that has grown. With jumps, they're also compared among walls and seams.
-- That a seam can't be seen. Sliding a whole setup along a wrapped direction gives the same particles, slid, for the same random numbers. Frost that's rebuilt across a seam keeps its dimension.
+- That a seam can't be seen. Sliding a whole setup along a wrapped direction, with any planted seed, gives the same particles, slid, for the same random numbers. Frost that's rebuilt across a seam keeps its dimension.
 - Where that stops: tests/move_counts.tests shows a lifetime, a crowd and a patience each giving other results with jumps than without.
-- Where the rings are, where a front releases, `line`, and the dimension's fit and what's given for each fit.
+- Where the rings are and where a front releases, before and after planting. Also `line`, and the dimension's fit and what's given for each fit.
 - That the same numbers grow the same cluster, by `grow` or by `release` and `advance`. tests/regrowing.tests records the cells, kinds and times of three growths, and the parents of two, so that a change to the package can't alter them unnoticed.
+- That a sill whose seeds are planted grows just what it does with them in the setup.
 
 Nothing is proved about panics. Indexes and arithmetic are checked at run time, and a `crowd` of 0, or an unknown kind in `release_at`, panics.
