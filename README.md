@@ -138,30 +138,31 @@ The cluster:
 - No cell holds two particles of the cluster, and none is on a barrier or outside the bounds.
 - `children` and `roots` follow the recorded parents, and a branch's size is one more than the number of its particle's descendants.
 - A seed's unrolled position is its cell, and any other's is one step from its parent's, in the direction in which they touch. If nothing wraps, each is the particle's cell.
-- A dimension that's given is from 1 to 2. Its value, and when there is none, are only tested.
+- A dimension that's given is from 1 to 2, because a fit outside that range is capped or withheld. Its value, and when there is none, are only tested.
 
 Planting:
 - `plant` succeeds exactly when the kind is known and the cell is inside the bounds, with no barrier or particle in it. Otherwise nothing changes, and the reason that it gives is true. Which of several it gives is only tested.
 - The seed has the next id, its cell and kind, no parent, and the current time. The time, the tally, the losses, the walkers and their turns stay as they were. No other call adds a seed.
 - The rules for the cluster, a move and the counts cover planted seeds too.
 
-A move:
+A move by `advance` (that `grow` makes the same moves is only tested):
 - A long jump never passes through the cluster or a barrier: it ends on a free cell, within a square around its start that's empty on both sides of any seam and crosses no open edge. If that square is inside the bounds, it ends on the square's edge. A step goes to a free cell beside the walker, so every walker is inside the bounds.
 - A walker never attaches to a kind for which its chance is 0. Beside a particle for which its chance is 1, it attaches on that move, though perhaps to another neighbor, unless it has expired or been buried.
-- Position doesn't decide between two sides with the same chance. A roll puts the sides in an order, and if those two trade places in it, they trade the walker too. That all orders are equally likely, and that each side is given its own neighbor's chance, is only tested.
+- Neighbors with the same chance should be equally likely to become the parent, and just one part of that is proved. The parent is picked by asking the four sides in a random order, and two sides with the same chance are treated alike, apart from their places in that order. That the order is fair, and that a move makes this pick with each neighbor's own chance, is only tested.
 - An attached particle has its walker's cell and kind, and the time of that move.
 - Walkers take turns: all who are walking when a round begins move once, before anyone else does.
 - `advance` reports the move that it made, and leaves the other walkers as they were, except that the last takes the place of one that leaves.
-- A walker expires exactly when it has used up its lifetime, and is otherwise buried exactly when a particle has its cell. It only escapes by a step over an open edge, so never through a wall or a seam. It only bumps by a step toward a wall, or beside something solid. That the step was toward that obstacle is only tested.
+- On its turn, a walker expires exactly when it has used up its lifetime, and is otherwise buried exactly when a particle has its cell.
+- A walker only escapes by a step over an open edge, so never through a wall or a seam. It only bumps by a step toward a wall, or beside something solid. That the step was toward that obstacle is only tested.
 
 The counts:
 - Released particles always equal those attached, lost and still walking. Each loss is counted once, under the cause that's reported.
 - `release_at` starts a walker of that kind in that cell if it's free, and otherwise counts it as blocked. `release` does the same for some cell and kind, and its choice is only tested.
 - `grow` ends, if `roll` does. It attaches exactly `count`, or fewer if it stalls or runs out of room.
 - When `grow` falls short, it says that it ran out of room exactly if every source with a weight is a front that the cluster has pushed out of the bounds. By then the walkers have all finished, or it has made at least `patience` moves. A call that starts without room releases nothing. That releases also stop partway through a call is only tested.
-- `grow` only stalls after at least `patience` moves and releases. If a walker from before the call is still there, at least (`patience` - `crowd`) / 3 of those were moves. That the patience starts again with each particle, and that the `crowd` is kept full, is only tested.
+- `grow` only stalls after at least `patience` moves and releases in that call. Releases can't use all of that up while an earlier call's walker waits: if one is still walking, there were at least (`patience` - `crowd`) / 3 moves. That the patience starts again with each particle, and that the `crowd` is kept full, is only tested.
 
-`grow` is proved for a `roll` that may return any numbers at all, in proved.stet. The compiler also checks that growing reads no clock, file or random numbers of its own.
+The rules for `grow` hold whatever numbers `roll` returns (see proved.stet). The compiler also checks that growing reads no clock, file or random numbers of its own.
 
 ## What's only tested
 - All odds, apart from sticking chances of 0 and 1: those of steps, jumps, sticking, the choice of parent and sources. That includes following the right kind's drift, and taking long jumps at all, across seams and beside walls too.
