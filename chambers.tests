@@ -1,0 +1,45 @@
+import ./area { Edge, Edges }
+
+fn walled(sides: Edge, ends: Edge) -> Edges {
+  Edges { left: sides, top: ends, right: sides, bottom: ends }
+}
+
+// Redraws a picture with # for barriers. Each closed chamber gets a letter, and open ones get dots.
+fn lettered(picture: Str, edges: Edges) -> Text {
+  rows = picture.split('/').list()
+  bounds = Bounds { left: 0, top: 0, right: rows[0].size - 1, bottom: rows.size - 1 }
+  cells =
+    List.filled_by(rows.size * rows[0].size, i => Cell { x: i % rows[0].size, y: i / rows[0].size })
+  barriers = cells.filter(cell => rows[cell.y][cell.x] == '#')
+  chambers = Chambers.new(Area.new(bounds, edges), barriers.reversed())
+  var seen = List<Size>(), text = ""
+  for cell in cells {
+    if cell.x == 0 and cell.y > 0 { text.add("/") }
+    if chambers.closed_at(cell) is some(chamber) {
+      seen.push_unique(chamber)
+      text.add("{Char('a' + u8(seen.find(chamber) else panic("it was just added")))}")
+    } else {
+      text.add(if barriers.has(cell) { "#" } else { "." })
+    }
+  }
+
+  text
+}
+
+test lettered {
+  ".../.../...", Edges {}                                         => ".../.../..."
+  ".../.../...", walled(:wall, :wrapped)                          => "aaa/aaa/aaa"
+  ".#./#.#/.#.", Edges {}                                         => ".#./#a#/.#."
+  ".#./#.#/.#.", walled(:wall, :wall)                             => "a#b/#c#/d#e"
+  ".#./#.#/.#.", walled(:wrapped, :wall)                          => "a#a/#b#/c#c"
+  ".#./#.#/.#.", walled(:wall, :wrapped)                          => "a#b/#c#/a#b"
+  ".../###/.../...", Edges { ..walled(:wall, :wall), top: :open } => ".../###/aaa/aaa"
+  ".#.#./.#.#./...#.", walled(:wall, :wall)                       => "a#a#b/a#a#b/aaa#b"
+  "..###/#..##/##..#/#.#..", walled(:wall, :wall)                 => "aa###/#aa##/##aa#/#b#aa"
+}
+
+test "a cell outside the bounds is in no chamber, even beyond a seam" {
+  chambers = Chambers.new(Area.new(Bounds.square(1), walled(:wrapped, :wrapped)), [])
+  far = each(2, -2, Int.max_value(), Int.min_value())
+  expect chambers.closed_at(each(Cell { x: far, y: 0 }, Cell { x: 0, y: far })) is none
+}
