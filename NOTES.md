@@ -19,9 +19,12 @@ None.
 8. A dimension that's given is from 1 to 2.
 9. A seam can't be seen. Sliding the cluster, the barriers and a walker together along a wrapped direction changes neither the odds of where that walker ends among them, nor the dimension.
 10. Nothing escapes through a wall or a wrapped edge, and every cell that's reported for a walker or a particle is inside the bounds.
-11. A setup with open edges and no front grows what it did before there were others: the same cluster, parents, times and tally for the same random numbers, as fast.
+11. A setup with open edges and no front grows what it did before there were others: the same cluster, parents, times and tally for the same random numbers, as fast. Rule 15 says where this and rule 13 stop.
 12. Planting leaves the particles that were already there with their ids, cells, kinds, parents and arrival times. A seed that's refused changes nothing.
 13. A growth in which nothing is planted is what it was before seeds could be planted, for the same random numbers, and as fast.
+14. A source's release onto a free cell is blocked exactly when its chamber has no cell on an open edge, and no particle for which its kind's chance is above 0. README.md says what a chamber is.
+15. A growth in which rule 14 blocks no release is what it would be without that rule, for the same random numbers, and as fast.
+16. Wide, empty bounds cost next to nothing to set up.
 
 ## Other rules
 - Touching is sharing a side. A corner doesn't count. The two end cells of a wrapped row or column share a side, for every rule.
@@ -29,7 +32,7 @@ None.
 - A wrapped edge is refused if its opposite isn't wrapped, or if that direction is fewer than 3 cells across.
 - Walkers jump across a seam. They jump right beside a wall too, unless they drift toward or away from it.
 - A jump of more than 256 cells is never more than half the bounds' shorter side, even among walls and seams. So a walker is slow to cross a very long, narrow tank.
-- A particle is lost when it steps over an open edge, is released onto a cell that isn't free, has another particle attach or a seed planted in its cell, or outlives its kind's lifetime.
+- A particle is lost when it steps over an open edge, is released onto a cell that isn't free or is blocked by rule 14, has another particle attach or a seed planted in its cell, or outlives its kind's lifetime.
 - Walkers pass through each other, so rule 2 is only about the cluster.
 - An arrival time is the number of moves that all walkers had made by then. A long jump is one move, so times give the order of arrival, and aren't physical time.
 - Seeds count as neither released nor attached. They have no parent, whether they're the setup's or planted.

@@ -79,11 +79,18 @@ fn main() {
 | `:wall` | It acts as a line of barriers just outside the bounds would. A step toward it is a bump, and nothing sticks to it. |
 | `:wrapped` | A seam joins it to the opposite edge, which has to be wrapped too, with at least 3 cells across. The two end cells of a row or column then share a side, for every rule. |
 
-A front from the `:top` releases evenly across the whole width, on the row that's `gap` above the highest particle or seed. The `:bottom`, `:left` and `:right` work likewise, but not a side that's wrapped. A release is blocked if its cell isn't free, or if the line is outside the bounds.
+A front from the `:top` releases evenly across the whole width, on the row that's `gap` above the highest particle or seed. The `:bottom`, `:left` and `:right` work likewise, but not a side that's wrapped. A release is blocked if its cell isn't free, if the line is outside the bounds, or if its chamber would trap it, as below.
 
 Once every source with a weight is a front that's outside, `grow` releases no more, and lets the walkers finish, within the patience. If it's then short of its count, it fails with `OutOfRoom`, and keeps what has grown.
 
 Every cell that's reported is inside the bounds, so use `cluster().unrolled()` to draw or measure a tree that crosses a seam. Rings ignore wrapping. A cluster that crosses a seam has particles at both ends, which can push a whole ring out of the bounds, so use a front or points with one.
+
+## Trapped walkers
+Barriers and walls divide the bounds into chambers. Two cells without barriers are in the same chamber if they share a side, across a seam too. The cluster divides nothing, and drift plays no part.
+
+A source's release is blocked if its chamber has no cell on an open edge, and no particle for which its kind's chance is above 0. So an obstacle can be just an outline, and a kind can wait between walls for its seed. That's judged at each release, so it stops once such a particle is planted or attaches there. `release_at` starts a walker in any free cell, whatever its chamber.
+
+A walker that's trapped in any other way walks for its whole `lifetime`. The cluster may have shut it in or covered all that it could stick to, its drift may pin it against a wall or a barrier, or you may have released it by hand. Such walkers slow the growth, and can fill a crowd until `grow` stalls. If you expect them, shorten the `lifetime`, and keep the `patience` well above `crowd` times `lifetime`.
 
 ## Growing
 | Call | What it does |
@@ -157,7 +164,7 @@ A move by `advance` (that `grow` makes the same moves is only tested):
 
 The counts:
 - Released particles always equal those attached, lost and still walking. Each loss is counted once, under the cause that's reported.
-- `release_at` starts a walker of that kind in that cell if it's free, and otherwise counts it as blocked. `release` does the same for some cell and kind, and its choice is only tested.
+- `release_at` starts a walker of that kind in that cell if it's free, and otherwise counts it as blocked. `release` does the same for the cell and kind that it picks, except that it's also blocked exactly if the cell's chamber is closed, and has no particle for which that kind's chance is above 0. Its pick is only tested, and so is finding the chambers and which of them are closed.
 - `grow` ends, if `roll` does. It attaches exactly `count`, or fewer if it stalls or runs out of room.
 - When `grow` falls short, it says that it ran out of room exactly if every source with a weight is a front that the cluster has pushed out of the bounds. By then the walkers have all finished, or it has made at least `patience` moves. A call that starts without room releases nothing. That releases also stop partway through a call is only tested.
 - `grow` only stalls after at least `patience` moves and releases in that call. Releases can't use all of that up while an earlier call's walker waits: if one is still walking, there were at least (`patience` - `crowd`) / 3 moves. That the patience starts again with each particle, and that the `crowd` is kept full, is only tested.
@@ -170,6 +177,7 @@ The rules for `grow` hold whatever numbers `roll` returns (see proved.stet). The
 - That long jumps keep the odds of single steps. One jump is compared with a plain step-by-step calculation to within 1e-9 up to a radius of 64, and by its averages beyond that. Whole walks of a lone walker are compared with a plain model by their last cell and their parent, with jumps and without, around seeds and around a cluster that has grown. With jumps, they're also compared among walls and seams.
 - That a seam can't be seen. Sliding a whole setup along a wrapped direction, with any planted seed, gives the same particles, slid, for the same random numbers. Frost that's rebuilt across a seam keeps its dimension.
 - Where that stops: tests/move_counts.tests shows a lifetime, a crowd and a patience each giving other results with jumps than without.
+- That the chambers are found rightly. In drawn scenes, a release of each kind in each cell is compared with a plain flood fill, in the largest bounds too.
 - Where the rings are and where a front releases, before and after planting. Also `line`, and the dimension's fit and what's given for each fit.
 - That the same numbers grow the same cluster, by `grow` or by `release` and `advance`. tests/regrowing.tests records the cells, kinds and times of three growths, and the parents of two, so that a change to the package can't alter them unnoticed.
 - That a sill whose seeds are planted grows just what it does with them in the setup.

@@ -23,7 +23,11 @@ internal fn Chambers.new(area: Area, barriers: [Cell]) -> Chambers {
   // Where two patches meet, one of them has its first cell on that side against the other.
   for Patch { cells, chamber } in patches {
     for side in Side.all {
-      next = area.neighbor(first_cell_on(cells, side), side)
+      first = first_cell_on(cells, side)
+
+      // Short of the bounds, only a barrier can be to the left or right, which saves a search.
+      if side.dx != 0 and area.bounds.has(first.neighbor(side)) { continue }
+      next = area.neighbor(first, side)
       if area.bounds.has(next) {
         if chamber_at(patches, next) is some(other) { _ = joined.union(chamber, other) }
       } else if area.edges.at(side) == :open {

@@ -28,7 +28,7 @@ pub data Kind {
   // For each kind, the chance of sticking to one of its particles, on each move made beside it.
   sticks_to: List<F64> = [1.0],
   drift: Drift = Drift {},
-  // A walker is lost after this many moves, so that a trapped one can't hold up the growth.
+  // A walker is lost after this many moves, so that a trapped one doesn't walk forever.
   lifetime: Size = 1_000_000,
 }
 

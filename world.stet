@@ -1,6 +1,7 @@
 // Everything that stands still, and the rules for what it does to a walker.
 
 import ./area { Area, Edges }
+import ./chambers { Chambers }
 import ./chart { Chart }
 import ./cluster { Cluster, Particle }
 import ./exits { finest_radius }
@@ -20,7 +21,7 @@ pub type Outcome =
 
 pub type Loss =
   | escaped  // It stepped over an open edge.
-  | blocked  // It was released onto a barrier, into the cluster or outside the bounds.
+  | blocked  // Its cell wasn't free, or its source chose a chamber that would have trapped it.
   | buried   // Another particle attached in its cell, or a seed was planted there.
   | expired  // It used up its kind's lifetime.
 
@@ -28,7 +29,9 @@ internal type World {
   pub readonly area: Area,
   pub readonly barriers: Set<Cell>,
   pub readonly cluster: Cluster,
+  pub readonly chambers: Chambers,
   chart: Chart,
+  kinds_in: Map<Size, List<Size>> = Map(),  // The kinds of particle in each closed chamber.
 }
   claim @cluster.area == @area and @chart.area == @area
 
@@ -40,6 +43,21 @@ internal type World {
   // The map of empty space misses nothing.
   claim every particle in @cluster.particles { @chart.is_solid(particle.cell) }
   claim every barrier in @barriers { @area.bounds.has(barrier) and @chart.is_solid(barrier) }
+
+  // A closed chamber's list has the kinds of its particles, and no others.
+  claim every particle in @cluster.particles {
+    if @chambers.closed_at(particle.cell) is some(chamber) {
+      @kinds_in.get(chamber) is some(kinds) and kinds.has(particle.kind)
+    }
+  }
+
+  claim every chamber, kinds in @kinds_in {
+    every kind in kinds {
+      any particle in @cluster.particles {
+        particle.kind == kind and @chambers.closed_at(particle.cell) == chamber
+      }
+    }
+  }
 
 // The level of the longest jump that the setup has any use for.
 internal fn highest_level(setup: Setup) -> Level {
@@ -73,6 +91,7 @@ internal fn World.new(setup: Setup) -> World {
     area: whole,
     barriers: Set.of(setup.barriers),
     cluster: Cluster.new(whole),
+    chambers: Chambers.new(whole, setup.barriers),
     chart: map,
   }
 
@@ -123,10 +142,27 @@ internal fn World.is_free(self, cell: Cell) -> Bool {
 internal fn World.add(edit self, particle: Particle) {
   proved require @is_open(particle.cell) and @cluster.can_add(particle)
   claim @cluster.particles == old @cluster.particles + [particle]
-  claim @area == old @area and identical(@barriers, old @barriers)
+  claim @area == old @area and identical(@barriers, old @barriers) and @chambers == old @chambers
 
   @cluster.add(particle)
   @chart.fill(particle.cell)
+  if @chambers.closed_at(particle.cell) is some(chamber) {
+    @kinds_in.get_or_insert(chamber, []).push_unique(particle.kind)
+  }
+}
+
+// Whether the cell's chamber has no open edge, and nothing that a walker of this kind can stick to.
+internal fn World.would_trap(self, cell: Cell, kind: Kind) -> Bool {
+  claim result
+    == (@chambers.closed_at(cell) is some(chamber) and not any particle in @cluster.particles {
+      @chambers.closed_at(particle.cell) == chamber
+        and kind.sticks_to.get(particle.kind) is some(chance)
+        and chance > 0.0
+    })
+
+  chamber = @chambers.closed_at(cell) else return false
+  present = @kinds_in.get(chamber) else return true
+  not present.any(other => kind.sticks_to[other] > 0.0)
 }
 
 // Whether the square around the cell crosses no open edge, and holds no particle and no barrier on
