@@ -25,6 +25,7 @@ None.
 14. A source's release onto a free cell is blocked exactly when its chamber has no cell on an open edge, and no particle for which its kind's chance is above 0. README.md says what a chamber is.
 15. A growth in which rule 14 blocks no release is what it would be without that rule, for the same random numbers, and as fast.
 16. Wide, empty bounds cost next to nothing to set up.
+17. Sources that can't release don't slow the growth, wherever they're listed.
 
 ## Other rules
 - Touching is sharing a side. A corner doesn't count. The two end cells of a wrapped row or column share a side, for every rule.

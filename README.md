@@ -178,6 +178,7 @@ The rules for `grow` hold whatever numbers `roll` returns (see proved.stet). The
 - That a seam can't be seen. Sliding a whole setup along a wrapped direction, with any planted seed, gives the same particles, slid, for the same random numbers. Frost that's rebuilt across a seam keeps its dimension.
 - Where that stops: tests/move_counts.tests shows a lifetime, a crowd and a patience each giving other results with jumps than without.
 - That the chambers are found rightly. In drawn scenes, a release of each kind in each cell is compared with a plain flood fill, in the largest bounds too.
+- That sources that can't release don't slow the growth. Two scripts in test/ time it with and without them.
 - Where the rings are and where a front releases, before and after planting. Also `line`, and the dimension's fit and what's given for each fit.
 - That the same numbers grow the same cluster, by `grow` or by `release` and `advance`. tests/regrowing.tests records the cells, kinds and times of three growths, and the parents of two, so that a change to the package can't alter them unnoticed.
 - That a sill whose seeds are planted grows just what it does with them in the setup.

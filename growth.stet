@@ -104,7 +104,7 @@ pub type Growth {
   }
 
   // The fronts know how far the cluster reaches.
-  claim @sources.bounds == @world.area.bounds
+  claim @sources.bounds == @world.area.bounds and @sources.knows_its_room()
   claim every particle in @world.cluster.particles { @sources.extent.has(particle.cell) }
   claim any particle in @world.cluster.particles { particle.cell.x == @sources.extent.left }
   claim any particle in @world.cluster.particles { particle.cell.y == @sources.extent.top }
@@ -256,7 +256,7 @@ pub fn Growth.grow(
 
   for _ in 0..count {
     if @attach_one(roll, crowd, patience) { continue }
-    if @sources.has_room() { fail Stalled { patience } }
+    if @has_room() { fail Stalled { patience } }
     fail OutOfRoom {}
   }
 }
@@ -277,8 +277,7 @@ simd fn Growth.attach_one(edit self, roll: fn() -> u64, crowd: Size, patience: S
   claim @time >= old @time and @released >= old @released
 
   // This can't change until a particle attaches.
-  has_room = @sources.has_room()
-  prove has_room == not @is_out_of_room()
+  has_room = @has_room()
   for spent in 0..patience {
     invariant @time >= old @time and @released >= old @released
     invariant if not has_room { @released == old @released }
@@ -302,6 +301,12 @@ simd fn Growth.attach_one(edit self, roll: fn() -> u64, crowd: Size, patience: S
   }
 
   false
+}
+
+fn Growth.has_room(self) -> Bool {
+  claim result == not @is_out_of_room()
+
+  @sources.has_room()
 }
 
 // Whether all of this patience has been spent since `earlier`, without neglecting the walkers that

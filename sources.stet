@@ -12,11 +12,15 @@ internal type Sources {
   pub readonly extent: Bounds,  // The smallest rectangle that holds the cluster.
   center: Cell,
   reach: F64 = 0.0,  // How far the cluster's farthest particle is from the center.
+  // The position of the first source that can release, or the size of the list if none can. Room
+  // never comes back, so each of those before it only had to be passed over once.
+  first_able: Size = 0,
 }
 
 internal fn Sources.new(list: [Source], seeds: [Seed], bounds: Bounds) -> Sources {
   require not seeds.is_empty()
-  claim result.list == list and result.bounds == bounds
+  proved require every seed in seeds { bounds.has(seed.cell) }
+  claim result.list == list and result.bounds == bounds and result.knows_its_room()
   claim every seed in seeds { result.extent.has(seed.cell) }
   claim any seed in seeds { seed.cell.x == result.extent.left }
   claim any seed in seeds { seed.cell.y == result.extent.top }
@@ -35,6 +39,7 @@ internal fn Sources.new(list: [Source], seeds: [Seed], bounds: Bounds) -> Source
     },
   }
 
+  sources.find_first_able()
   for seed in seeds { sources.stay_beyond(seed.cell) }
   sources
 }
@@ -49,23 +54,66 @@ fn middle(values: [Int]) -> Int {
 
 // Keeps the rings and fronts outside a new particle of the cluster.
 internal fn Sources.stay_beyond(edit self, particle: Cell) {
-  @reach = max(@reach, F64(particle.x - @center.x).hypot(F64(particle.y - @center.y)))
+  proved require @bounds.has(particle) and @knows_its_room()
+  claim @knows_its_room()
+
+  from_center = F64(particle.x - @center.x).hypot(F64(particle.y - @center.y))
+  if from_center <= @reach and @extent.has(particle) { return }
+  @reach = max(@reach, from_center)
   @extent = Bounds {
     left: min(@extent.left, particle.x),
     top: min(@extent.top, particle.y),
     right: max(@extent.right, particle.x),
     bottom: max(@extent.bottom, particle.y),
   }
+
+  @find_first_able()
+}
+
+fn Sources.find_first_able(edit self) {
+  proved require @has_skipped_rightly()
+  claim @knows_its_room() and @extent == old @extent
+
+  while @first_able < @list.size and not @can_release(@list[@first_able]) {
+    invariant @has_skipped_rightly()
+
+    @first_able += 1
+  }
 }
 
 // It's false once every source with a weight above 0 is a front whose line is outside the bounds.
-internal fn Sources.has_room(self) -> Bool {
-  @list.any(
-    source => source.weight > 0 and match source.place {
-      :front(side, gap) => @bounds.has(@on_front(side, gap, 0))
-      :points(_) | :ring(_) => true
+internal fn Sources.has_room(self) -> Bool { @first_able < @list.size }
+
+fn Sources.can_release(self, source: Source) -> Bool {
+  source.weight > 0 and match source.place {
+    :front(side, gap) => @bounds.has(@on_front(side, gap, 0))
+    :points(_) | :ring(_) => true
+  }
+}
+
+// Whether `first_able` is up to date.
+internal spec fn Sources.knows_its_room(self) -> Bool {
+  @has_skipped_rightly() and if @first_able < @list.size { not @is_idle(@list[@first_able]) }
+}
+
+// Whether the cluster is inside the bounds, and the sources before `first_able` are idle.
+spec fn Sources.has_skipped_rightly(self) -> Bool {
+  @bounds.has(Cell { x: @extent.left, y: @extent.top })
+    and @bounds.has(Cell { x: @extent.right, y: @extent.bottom })
+    and every at, source in @list {
+      if at < @first_able { @is_idle(source) }
     }
-  )
+}
+
+// Whether the source has no weight, or is a front that's beyond the bounds.
+spec fn Sources.is_idle(self, source: Source) -> Bool {
+  source.weight == 0
+    or (source.place is :front(side, gap) and match side {
+      :left => @extent.left - gap < @bounds.left
+      :right => @extent.right + gap > @bounds.right
+      :top => @extent.top - gap < @bounds.top
+      :bottom => @extent.bottom + gap > @bounds.bottom
+    })
 }
 
 // Returns a cell and a kind. The roll's high half picks the source, and its low half the cell.
