@@ -1,0 +1,43 @@
+// What `grow` does once its rings have left the bounds.
+
+import frost { Bounds, Cell, Growth, Losses, OutOfRoom, Seed, Setup, Source, Stalled, Tally }
+import random
+
+fn cell(x: Int, y: Int) -> Cell { Cell { x, y } }
+
+fn one_seed(bounds: Bounds) -> Setup { Setup { bounds, seeds: [Seed { cell: cell(0, 0) }] } }
+
+test "a ring that outgrows the bounds runs out of room, and says so again at once" {
+  var growth = Growth.new(one_seed(Bounds.square(100))), rng = random.new(1)
+  expect growth.grow(100_000, () => rng.next()) fails OutOfRoom {}
+  expect growth.losses == Losses { escaped: 5384, blocked: 63_363 }
+
+  expect growth.grow(1, () => panic("it needs no roll")) fails OutOfRoom {}
+  expect growth.tally() == Tally { released: 71_699, attached: 2952, lost: 68_747, walking: 0 }
+}
+
+fn planted(at: Cell, other_sources: List<Source> = []) -> Growth {
+  setup = one_seed(Bounds { left: -400, top: -300, right: 399, bottom: 299 })
+  var growth = Growth.new(Setup { ..setup, sources: setup.sources + other_sources })
+  _ = growth.plant(at)
+  growth
+}
+
+test "a seed that's planted in a corner can leave a ring no room" {
+  var growth = planted(cell(397, 297)), rng = random.new(1)
+  expect growth.grow(3000, () => rng.next()) fails OutOfRoom {}
+  expect growth.tally().released == 0
+}
+
+test "a release point still has room when the ring has none" {
+  var growth = planted(cell(397, 297), [Source { place: :points([cell(0, 1)]) }])
+  var rng = random.new(1)
+  expect growth.grow(1, () => rng.next()) succeeds
+}
+
+test "a ring with any part inside has room, and may stall" {
+  set_time_limit(120s)
+  var growth = planted(cell(380, 280)), rng = random.new(1)
+  expect growth.grow(3000, () => rng.next()) fails Stalled { .. }
+  expect growth.tally().attached == 64
+}
