@@ -319,12 +319,20 @@ pub spec fn Growth.has_used_up(self, earlier: Growth, patience: Size, crowd: Siz
   }
 }
 
-// Whether every source with a weight above 0 is a front that some particle has pushed out of the
-// bounds.
+// Whether no release from any source could land inside the bounds.
 pub spec fn Growth.is_out_of_room(self) -> Bool {
+  @has_only_rings_left() and every source in @sources.list {
+    if source.weight > 0 and source.place is :ring(gap) { @sources.is_ring_outside(gap) }
+  }
+}
+
+// Whether every source with a weight above 0 is a ring, or a front that some particle has pushed
+// out of the bounds.
+pub spec fn Growth.has_only_rings_left(self) -> Bool {
   bounds = @world.area.bounds
   every source in @sources.list {
     source.weight == 0
+      or source.place is :ring(_)
       or (source.place is :front(side, gap) and any particle in @world.cluster.particles {
         match side {
           :left => particle.cell.x - gap < bounds.left

@@ -116,13 +116,18 @@ spec fn Sources.is_idle(self, source: Source) -> Bool {
     })
 }
 
+// Whether every release from the ring with this gap lands outside the bounds.
+internal spec fn Sources.is_ring_outside(self, gap: u32) -> Bool {
+  every spot: u32 { not @bounds.has(@on_ring(gap, spot)) }
+}
+
 // Returns a cell and a kind. The roll's high half picks the source, and its low half the cell.
 internal fn Sources.pick(self, roll: u64) -> (Cell, Size) {
   source = @list[@odds.pick(u32(roll >> 32))]
   spot = u32.wrap(roll)
   cell = match source.place {
     :points(cells) => cells[(Int(spot) * cells.size) >> 32]
-    :ring(gap) => @on_circle(@reach + F64(gap), tau * F64(spot) / odds.rolls)
+    :ring(gap) => @on_ring(gap, spot)
     :front(side, gap) => @on_front(side, gap, roll.rotate_left(32))
   }
 
@@ -145,7 +150,8 @@ fn between(low: Int, high: Int, spot: u64) -> Int {
   low + Int((i128(spot) * i128(high - low + 1)) >> 64)
 }
 
-fn Sources.on_circle(self, radius: F64, angle: F64) -> Cell {
+fn Sources.on_ring(self, gap: u32, spot: u32) -> Cell {
+  (radius, angle) = (@reach + F64(gap), tau * F64(spot) / odds.rolls)
   Cell {
     x: @center.x + nearest(radius * angle.cos()),
     y: @center.y + nearest(radius * angle.sin()),
