@@ -23,7 +23,7 @@ None.
 12. Planting leaves the particles that were already there with their ids, cells, kinds, parents and arrival times. A seed that's refused changes nothing.
 13. A growth in which nothing is planted is what it was before seeds could be planted, for the same random numbers, and as fast.
 14. A source's release onto a free cell is blocked exactly when its chamber has no cell on an open edge, and no particle for which its kind's chance is above 0. README.md says what a chamber is.
-15. A growth in which rule 14 blocks no release is what it would be without that rule, for the same random numbers, and as fast.
+15. A growth in which rule 14 blocks no release, and no ring runs out of room, is what it would be without those two rules, for the same random numbers, and as fast.
 16. Wide, empty bounds cost next to nothing to set up.
 17. Sources that can't release don't slow the growth, wherever they're listed.
 
@@ -43,11 +43,12 @@ None.
 - A walker doesn't stop a seed from being planted in its cell, and is buried by it. A seed that's planted beside the cluster still starts a tree of its own.
 - Seeds, barriers and release points outside the bounds are refused, and so is a seed on a barrier.
 - A release onto a barrier, into the cluster or from a part of a ring that is out of bounds counts as released and lost.
-- A ring that starts outside the bounds is accepted, since someone who releases every walker by hand never uses it. Every release from the part that's outside is blocked, so `grow` may stall.
+- A ring that starts outside the bounds is accepted, since someone who releases every walker by hand never uses it. Every release from the part that's outside is blocked.
 - Rings are centered on the middle of the smallest rectangle that holds the setup's seeds. A planted seed widens them as any particle does, and doesn't move their center. They ignore wrapping.
 - A front releases evenly along the whole line that's its gap beyond the cluster's outermost particle on its side, seeds included. The release is blocked if that line is outside the bounds.
 - A front from a wrapped side is refused, even with a weight of 0. One that starts outside the bounds is accepted.
-- There's no room once every source with a weight above 0 is a front whose line is outside. `grow` then releases no more, and moves the walkers that are left. If it's short of its count when they're gone or the patience is spent, it has run out of room, and hasn't stalled.
+- A ring has room exactly while some release from it could land inside the bounds, on a free cell or not. It releases at 2^32 evenly spaced angles, so in the widest bounds it can run out while its circle still clips a corner.
+- There's no room once every source with a weight above 0 is a front whose line is outside, or a ring without room. Until then, those are still picked, and their releases are blocked. `grow` then releases no more, and moves the walkers that are left. If it's short of its count when they're gone or the patience is spent, it has run out of room, and hasn't stalled.
 - A front with a gap of 0 never leaves the bounds, so with one `grow` may stall, but never runs out of room.
 - Walkers move in rounds, once each, in the order of the list. One that's released during a round waits for the next. When one leaves, the last in the list takes its place.
 - In `grow`, a move follows each blocked release, if anything is walking. So a crowd thins out when nearly all releases are blocked, and drains when they all are.

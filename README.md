@@ -81,7 +81,7 @@ fn main() {
 
 A front from the `:top` releases evenly across the whole width, on the row that's `gap` above the highest particle or seed. The `:bottom`, `:left` and `:right` work likewise, but not a side that's wrapped. A release is blocked if its cell isn't free, if the line is outside the bounds, or if its chamber would trap it, as below.
 
-Once every source with a weight is a front that's outside, `grow` releases no more, and lets the walkers finish, within the patience. If it's then short of its count, it fails with `OutOfRoom`, and keeps what has grown.
+A front has no room once its line is outside the bounds. A ring has none once it's wholly outside, so that no release from it could land inside. With any part inside it has room, and may still stall. Once every source with a weight is a front or a ring without room, `grow` releases no more, and lets the walkers finish, within the patience. If it's then short of its count, it fails with `OutOfRoom`, and keeps what has grown.
 
 Every cell that's reported is inside the bounds, so use `cluster().unrolled()` to draw or measure a tree that crosses a seam. Rings ignore wrapping. A cluster that crosses a seam has particles at both ends, which can push a whole ring out of the bounds, so use a front or points with one.
 
@@ -166,7 +166,8 @@ The counts:
 - Released particles always equal those attached, lost and still walking. Each loss is counted once, under the cause that's reported.
 - `release_at` starts a walker of that kind in that cell if it's free, and otherwise counts it as blocked. `release` does the same for the cell and kind that it picks, except that it's also blocked exactly if the cell's chamber is closed, and has no particle for which that kind's chance is above 0. Its pick is only tested, and so is finding the chambers and which of them are closed.
 - `grow` ends, if `roll` does. It attaches exactly `count`, or fewer if it stalls or runs out of room.
-- When `grow` falls short, it says that it ran out of room exactly if every source with a weight is a front that the cluster has pushed out of the bounds. By then the walkers have all finished, or it has made at least `patience` moves. A call that starts without room releases nothing. That releases also stop partway through a call is only tested.
+- `grow` only says that it stalled if some source with a weight could still release inside the bounds. It only says that it ran out of room if every source with a weight is a ring, or a front that the cluster has pushed out of the bounds. That those rings are wholly outside is only tested.
+- When it runs out of room, the walkers have all finished, or it has made at least `patience` moves. A call that starts without room releases nothing. That releases also stop partway through a call is only tested.
 - `grow` only stalls after at least `patience` moves and releases in that call. Releases can't use all of that up while an earlier call's walker waits: if one is still walking, there were at least (`patience` - `crowd`) / 3 moves. That the patience starts again with each particle, and that the `crowd` is kept full, is only tested.
 
 The rules for `grow` hold whatever numbers `roll` returns (see proved.stet). The compiler also checks that growing reads no clock, file or random numbers of its own.
@@ -179,6 +180,7 @@ The rules for `grow` hold whatever numbers `roll` returns (see proved.stet). The
 - Where that stops: tests/move_counts.tests shows a lifetime, a crowd and a patience each giving other results with jumps than without.
 - That the chambers are found rightly. In drawn scenes, a release of each kind in each cell is compared with a plain flood fill, in the largest bounds too.
 - That sources that can't release don't slow the growth. Two scripts in test/ time it with and without them.
+- That a ring keeps its room while any release from it could land inside. That's compared with a search of all its angles, in drawn bounds up to the largest.
 - Where the rings are and where a front releases, before and after planting. Also `line`, and the dimension's fit and what's given for each fit.
 - That the same numbers grow the same cluster, by `grow` or by `release` and `advance`. tests/regrowing.tests records the cells, kinds and times of three growths, and the parents of two, so that a change to the package can't alter them unnoticed.
 - That a sill whose seeds are planted grows just what it does with them in the setup.

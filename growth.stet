@@ -35,11 +35,13 @@ Stalled is Shown {
   }
 }
 
-// Every source with a weight above 0 is a front whose line is outside the bounds.
+// Every source with a weight above 0 is a front or a ring that is wholly outside the bounds.
 pub data OutOfRoom {}
 
 OutOfRoom is Shown {
-  fn text(self) -> Text { "ran out of room, since every front is outside the bounds" }
+  fn text(self) -> Text {
+    "ran out of room, since every front or ring is outside the bounds"
+  }
 }
 
 // Why a seed can't be planted.
@@ -103,7 +105,7 @@ pub type Growth {
     }
   }
 
-  // The fronts know how far the cluster reaches.
+  // The sources know how far the cluster reaches.
   claim @sources.bounds == @world.area.bounds and @sources.knows_its_room()
   claim every particle in @world.cluster.particles { @sources.extent.has(particle.cell) }
   claim any particle in @world.cluster.particles { particle.cell.x == @sources.extent.left }
@@ -228,9 +230,9 @@ pub fn Growth.plant(edit self, cell: Cell, kind: Size = 0) -> Size fails PlantEr
 // random bits. `crowd` walkers are kept going at once, and any that are left carry on next time.
 //
 // It gives up after `patience` moves and releases in a row that attach nothing, as happens once the
-// cluster has covered its sources. Once its only sources are fronts that have left the bounds, it
-// releases no more, and fails with OutOfRoom if the last walkers don't make up the count within the
-// patience. Either way, what has grown is kept.
+// cluster has covered its sources. Once its only sources are fronts and rings that have left the
+// bounds, it releases no more, and fails with OutOfRoom if the last walkers don't make up the count
+// within the patience. Either way, what has grown is kept.
 pub fn Growth.grow(
   edit self,
   count: Size,
@@ -250,13 +252,23 @@ pub fn Growth.grow(
     not @is_out_of_room() and @has_used_up(old self, patience, crowd)
   }
 
-  claim if fails OutOfRoom(_) { @is_out_of_room() and @has_let_finish(old self, patience) }
-  claim if (old self).is_out_of_room() { @is_out_of_room() and @released == old @released }
+  claim if fails OutOfRoom(_) {
+    @has_only_rings_left() and @has_let_finish(old self, patience)
+  }
+
+  claim if (old self).is_out_of_room() {
+    @has_only_rings_left() and @released == old @released and not fails Stalled(_)
+  }
+
   claim terminates
 
   for _ in 0..count {
+    invariant if not (old @sources).has_room() {
+      not @sources.has_room() and @released == old @released
+    }
+
     if @attach_one(roll, crowd, patience) { continue }
-    if @has_room() { fail Stalled { patience } }
+    if @sources.has_room() { fail Stalled { patience } }
     fail OutOfRoom {}
   }
 }
@@ -266,20 +278,21 @@ simd fn Growth.attach_one(edit self, roll: fn() -> u64, crowd: Size, patience: S
   require crowd >= 1
   claim @world.cluster.particles.size == old @world.cluster.particles.size + Int(result)
   claim if not result {
-    if @is_out_of_room() {
-      @has_let_finish(old self, patience)
-    } else {
+    if @sources.has_room() {
       @has_used_up(old self, patience, crowd)
+    } else {
+      @has_let_finish(old self, patience)
     }
   }
 
-  claim if (old self).is_out_of_room() { @is_out_of_room() and @released == old @released }
+  claim if not (old @sources).has_room() { not @sources.has_room() and @released == old @released }
   claim @time >= old @time and @released >= old @released
 
   // This can't change until a particle attaches.
-  has_room = @has_room()
+  has_room = @sources.has_room()
   for spent in 0..patience {
     invariant @time >= old @time and @released >= old @released
+    invariant has_room == @sources.has_room()
     invariant if not has_room { @released == old @released }
     invariant every walker in @walkers {
       if walker.id < old @released {
@@ -301,12 +314,6 @@ simd fn Growth.attach_one(edit self, roll: fn() -> u64, crowd: Size, patience: S
   }
 
   false
-}
-
-fn Growth.has_room(self) -> Bool {
-  claim result == not @is_out_of_room()
-
-  @sources.has_room()
 }
 
 // Whether all of this patience has been spent since `earlier`, without neglecting the walkers that
@@ -390,6 +397,7 @@ spec fn Growth.has_released(self, earlier: Growth, cell: Cell, kind: Size, start
       @losses.of(cause) == earlier.losses.of(cause) + Int(cause == :blocked and not starts)
     })
     and identical(@world, earlier.world)
+    and identical(@sources, earlier.sources)
     and @time == earlier.time
     and @due() == earlier.due()
 }
@@ -475,8 +483,11 @@ pub fn Growth.advance(edit self, roll: u64) -> Move? uses nothing {
     @world.cluster.particles
       == before + [Particle { cell: move.from, kind: waiting[mover].kind, parent, arrived: @time }]
   } else {
-    @world.cluster.particles == before
+    @world.cluster.particles == before and identical(@sources, old @sources)
   }
+
+  // Room never comes back.
+  claim if @sources.has_room() { (old @sources).has_room() }
 
   if @walkers.is_empty() { return none }
   if @turn == @round_end { (@turn, @round_end) = (0, @walkers.size) }

@@ -24,11 +24,11 @@ pub fn grow_with_any_rolls(edit growth: Growth, count: Size, crowd: Size, patien
   }
 
   claim if fails OutOfRoom(_) {
-    growth.is_out_of_room() and growth.has_let_finish(old growth, patience)
+    growth.has_only_rings_left() and growth.has_let_finish(old growth, patience)
   }
 
   claim if (old growth).is_out_of_room() {
-    growth.tally().released == (old growth).tally().released
+    growth.tally().released == (old growth).tally().released and not fails Stalled(_)
   }
 
   claim terminates

@@ -55,7 +55,7 @@ fn middle(values: [Int]) -> Int {
 // Keeps the rings and fronts outside a new particle of the cluster.
 internal fn Sources.stay_beyond(edit self, particle: Cell) {
   proved require @bounds.has(particle) and @knows_its_room()
-  claim @knows_its_room()
+  claim @knows_its_room() and @first_able >= old @first_able
 
   from_center = F64(particle.x - @center.x).hypot(F64(particle.y - @center.y))
   if from_center <= @reach and @extent.has(particle) { return }
@@ -72,7 +72,7 @@ internal fn Sources.stay_beyond(edit self, particle: Cell) {
 
 fn Sources.find_first_able(edit self) {
   proved require @has_skipped_rightly()
-  claim @knows_its_room() and @extent == old @extent
+  claim @knows_its_room() and @extent == old @extent and @first_able >= old @first_able
 
   while @first_able < @list.size and not @can_release(@list[@first_able]) {
     invariant @has_skipped_rightly()
@@ -81,27 +81,50 @@ fn Sources.find_first_able(edit self) {
   }
 }
 
-// It's false once every source with a weight above 0 is a front whose line is outside the bounds.
+// It's false once every source with a weight above 0 is a front or a ring that's wholly outside the
+// bounds.
 internal fn Sources.has_room(self) -> Bool { @first_able < @list.size }
 
 fn Sources.can_release(self, source: Source) -> Bool {
   source.weight > 0 and match source.place {
     :front(side, gap) => @bounds.has(@on_front(side, gap, 0))
-    :points(_) | :ring(_) => true
+    :ring(gap) => @ring_has_room(gap)
+    :points(_) => true
   }
+}
+
+// The center is inside the bounds, so the last releases to leave them are those toward a corner. On
+// a large ring the spots are cells apart, so this tries the spots themselves, and not the circle.
+fn Sources.ring_has_room(self, gap: u32) -> Bool {
+  claim if result { not @is_ring_outside(gap) }
+
+  for x in [F64(@bounds.left - @center.x) - 0.5, F64(@bounds.right - @center.x) + 0.5] {
+    for y in [F64(@bounds.top - @center.y) - 0.5, F64(@bounds.bottom - @center.y) + 0.5] {
+      toward_corner = nearest(y.atan2(x) / tau * odds.rolls)
+      for spot in toward_corner - 1..=toward_corner + 1 {
+        if @bounds.has(@on_ring(gap, u32.wrap(spot))) { return true }
+      }
+    }
+  }
+
+  false
 }
 
 // Whether `first_able` is up to date.
 internal spec fn Sources.knows_its_room(self) -> Bool {
-  @has_skipped_rightly() and if @first_able < @list.size { not @is_idle(@list[@first_able]) }
+  @has_skipped_rightly()
+    and if @list.get(@first_able) is some(source) {
+      not @is_idle(source) and if source.place is :ring(gap) { not @is_ring_outside(gap) }
+    }
 }
 
-// Whether the cluster is inside the bounds, and the sources before `first_able` are idle.
+// Whether the cluster is inside the bounds, and the sources before `first_able` are idle or are
+// rings. That those rings are outside is only tested.
 spec fn Sources.has_skipped_rightly(self) -> Bool {
   @bounds.has(Cell { x: @extent.left, y: @extent.top })
     and @bounds.has(Cell { x: @extent.right, y: @extent.bottom })
     and every at, source in @list {
-      if at < @first_able { @is_idle(source) }
+      if at < @first_able { @is_idle(source) or source.place is :ring(_) }
     }
 }
 
@@ -158,6 +181,6 @@ fn Sources.on_ring(self, gap: u32, spot: u32) -> Cell {
   }
 }
 
-fn nearest(length: F64) -> Int {
-  length.round().to_int() else panic("a ring's radius fits an Int")
+fn nearest(number: F64) -> Int {
+  number.round().to_int() else panic("a ring's radius and its spots fit an Int")
 }

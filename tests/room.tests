@@ -1,4 +1,4 @@
-// What `grow` does once its fronts have left the bounds.
+// What `grow` does once its fronts have left the bounds. ring_room.tests has more on rings.
 
 import frost {
   Bounds, Cell, Drift, Edges, Growth, Kind, OutOfRoom, Seed, Setup, Side, Source, Stalled, Tally,
@@ -56,11 +56,13 @@ test "on each side, the last line with room is the edge's own" {
   expect outside.tally().released == 0
 }
 
-// The front is outside from the start, and two walkers are falling toward the seed.
-fn with_stragglers() -> Growth {
+const places_outside = [frost.Place.front(:top, 11), frost.Place.ring(11)]
+
+// The source is outside from the start, and two walkers are falling toward the seed.
+fn with_stragglers(place: frost.Place) -> Growth {
   var growth = Growth.new(Setup {
     ..tube(),
-    sources: [Source { place: :front(:top, 11) }],
+    sources: [Source { place }],
     kinds: [Kind { drift: Drift { y: 1.0 } }],
   })
 
@@ -69,7 +71,8 @@ fn with_stragglers() -> Growth {
 }
 
 test "without room, the last walkers finish, and may still make up the count" {
-  var enough = with_stragglers(), short = with_stragglers()
+  place = each(places_outside)
+  var enough = with_stragglers(place), short = with_stragglers(place)
   expect enough.grow(2, () => 0, crowd: 5) succeeds
   expect short.grow(3, () => 0, crowd: 5) fails OutOfRoom {}
   for growth in [enough, short] {
@@ -78,7 +81,7 @@ test "without room, the last walkers finish, and may still make up the count" {
 }
 
 test "they only have the patience to do it in, and can carry on next time" {
-  var growth = with_stragglers()
+  var growth = with_stragglers(each(places_outside))
   expect growth.grow(2, () => 0, patience: 7) fails OutOfRoom {}
   expect growth.time == 7 and growth.walkers.size == 2
   expect growth.grow(2, () => 0) succeeds
@@ -97,9 +100,9 @@ test "a crowd gets no newcomers after the particle that pushes the front out" (s
   expect whole.tally().released == until_full.tally().released and whole.walkers.is_empty()
 }
 
-test "any other source with a weight leaves room, even if all that it releases is blocked" {
+test "a source with a weight that's inside the bounds leaves room, even if all that it releases is blocked" {
   place =
-    each(frost.Place.points([cell(0, 10)]), frost.Place.ring(50), frost.Place.front(:bottom, 0))
+    each(frost.Place.points([cell(0, 10)]), frost.Place.ring(0), frost.Place.front(:bottom, 0))
   var rng = random.new(1)
   var weighted = Growth.new(Setup { ..tube(), sources: [from_the_top, Source { place }] })
   expect weighted.grow(100, () => rng.next(), patience: 1000) fails Stalled { patience: 1000 }
@@ -107,4 +110,12 @@ test "any other source with a weight leaves room, even if all that it releases i
 
   var idle = Growth.new(Setup { ..tube(), sources: [Source { place, weight: 0 }, from_the_top] })
   expect idle.grow(100, () => rng.next(), patience: 1000) fails OutOfRoom {}
+}
+
+test "fronts and rings run out of room together, in any order" {
+  rings = [50, 11].map(gap => Source { place: :ring(u32(gap)) })
+  sources = each(rings + [from_the_top], [from_the_top] + rings, [rings[0], from_the_top, rings[1]])
+  var growth = Growth.new(Setup { ..tube(), sources }), rng = random.new(1)
+  expect growth.grow(100, () => rng.next()) fails OutOfRoom {}
+  expect growth.tally().attached == 9
 }
