@@ -10,7 +10,7 @@ None.
 4. Released particles always equal those attached, lost and still walking.
 5. Long jumps only save time: a particle ends up where it would have by single steps, with the same odds. That holds for a walker that's alone, and whose lifetime wouldn't have run out by single steps. It stops there because a jump counts as one move:
    - With jumps, a walker gets farther before it expires, and before `grow` runs out of patience.
-   - In a crowd, jumps change who arrives first, and so the cluster that the others meet.
+   - In a crowd, jumps change who arrives first, and so the cluster that the others meet. In a large one, they can favor one side of a symmetric scene.
    - If a seed is planted partway through a walk, the walker has got farther by then with jumps. From where it is, the odds are those of single steps again.
 
    Also, a jump of more than 256 cells lands on one of 2,044 evenly spaced cells, and not on any cell of its square's edge.

@@ -130,6 +130,8 @@ The square may cross a seam. It may cross a wall too, and the landing is then mi
 
 A jump counts as one move, so the odds are those of single steps only for a walker that's alone and has time to spare. With one seed at (0, 0), bounds of radius 200 and a `lifetime` of 200, 7,038 of 20,000 separate walkers from (30, 0) attached with long jumps, and 13 without. Even the default lifetime runs out by single steps on walks of about 1,000 cells. In the same way, `patience` goes further with jumps, in a `crowd` they change which walker arrives first, and a walker has got farther by the time that a seed is planted.
 
+**In a large crowd, long jumps can favor one side of a symmetric scene.** The length of a jump depends on where the walker is on the grid, so one side can be fewer moves away, and the crowd's first arrivals go there. Take seeds at (40, 0) and (160, 0), a release point at (100, 0), and bounds that reach 300 from it. Of the first 100 particles, the left seed gets 5% with a crowd of 10,000, and 41% with 1,000. Where the shares matter, use a smaller crowd or set `long_jumps: false`. It gets 49% with a crowd of 100, and 52% with 10,000 and no long jumps. Only a crowd of 1 is sure to be fair with them.
+
 A million particles of classic frost take about 11 seconds on one core, and 130 MB. Walkers move slowly beside anything that they don't stick to, so low chances cost more, and so do long barriers: a walker that reaches one spends about as many moves as the barrier has cells, or more. Drift limits the length of a jump, so with drift keep the bounds fairly close, or the walkers that miss will use up the patience.
 
 ## What's proved
@@ -177,7 +179,7 @@ The rules for `grow` hold whatever numbers `roll` returns (see proved.stet). The
 - That those who catch a walker share it evenly. The counts are compared exactly with a plain model, for chances in quarters.
 - That long jumps keep the odds of single steps. One jump is compared with a plain step-by-step calculation to within 1e-9 up to a radius of 64, and by its averages beyond that. Whole walks of a lone walker are compared with a plain model by their last cell and their parent, with jumps and without, around seeds and around a cluster that has grown. With jumps, they're also compared among walls and seams.
 - That a seam can't be seen. Sliding a whole setup along a wrapped direction, with any planted seed, gives the same particles, slid, for the same random numbers. Frost that's rebuilt across a seam keeps its dimension.
-- Where that stops: tests/move_counts.tests shows a lifetime, a crowd and a patience each giving other results with jumps than without.
+- Where that stops: tests/move_counts.tests shows a lifetime, a crowd and a patience each giving other results with jumps than without, and test/lopsided.stet shows a large crowd favoring one side.
 - That the chambers are found rightly. In drawn scenes, a release of each kind in each cell is compared with a plain flood fill, in the largest bounds too.
 - That sources that can't release don't slow the growth. Two scripts in test/ time it with and without them.
 - That a ring keeps its room while any release from it could land inside. That's compared with a search of all its angles, in drawn bounds up to the largest.
