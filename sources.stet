@@ -74,11 +74,7 @@ fn Sources.find_first_able(edit self) {
   proved require @has_skipped_rightly()
   claim @knows_its_room() and @extent == old @extent and @first_able >= old @first_able
 
-  while @first_able < @list.size and not @can_release(@list[@first_able]) {
-    invariant @has_skipped_rightly()
-
-    @first_able += 1
-  }
+  while @first_able < @list.size and not @can_release(@list[@first_able]) { @first_able += 1 }
 }
 
 // It's false once every source with a weight above 0 is a front or a ring that's wholly outside the
