@@ -130,7 +130,7 @@ The square may cross a seam. It may cross a wall too, and the landing is then mi
 
 A jump counts as one move, so the odds are those of single steps only for a walker that's alone and has time to spare. With one seed at (0, 0), bounds of radius 200 and a `lifetime` of 200, 7,038 of 20,000 separate walkers from (30, 0) attached with long jumps, and 13 without. Even the default lifetime runs out by single steps on walks of about 1,000 cells. In the same way, `patience` goes further with jumps, in a `crowd` they change which walker arrives first, and a walker has got farther by the time that a seed is planted.
 
-**In a large crowd, long jumps can favor one side of a symmetric scene.** The length of a jump depends on where the walker is on the grid, so one side can be fewer moves away, and the crowd's first arrivals go there. Take seeds at (40, 0) and (160, 0), a release point at (100, 0), and bounds that reach 300 from it. Of the first 100 particles, the left seed gets 5% with a crowd of 10,000, and 41% with 1,000. Where the shares matter, use a smaller crowd or set `long_jumps: false`. It gets 49% with a crowd of 100, and 52% with 10,000 and no long jumps. Only a crowd of 1 is sure to be fair with them.
+**In a large crowd, long jumps can favor one side of a symmetric scene.** The length of a jump depends on where the walker is on the grid, so one side can be fewer moves away, and the crowd's first arrivals go there. Take seeds at (40, 0) and (160, 0), a release point at (100, 0), and bounds that reach 300 from it. Of the first 100 particles, the left seed gets 5% with a crowd of 10,000, and 41% with 1,000. Where the shares matter, use a smaller crowd or set `long_jumps: false`. It gets 49% with a crowd of 100, and 52% with 10,000 and no long jumps.
 
 A million particles of classic frost take about 11 seconds on one core, and 130 MB. Walkers move slowly beside anything that they don't stick to, so low chances cost more, and so do long barriers: a walker that reaches one spends about as many moves as the barrier has cells, or more. Drift limits the length of a jump, so with drift keep the bounds fairly close, or the walkers that miss will use up the patience.
 
