@@ -4,8 +4,16 @@ fn walled(sides: Edge, ends: Edge) -> Edges {
   Edges { left: sides, top: ends, right: sides, bottom: ends }
 }
 
+// Whether these rows make a rectangle that's wide enough to wrap, and small enough to letter.
+fn is_picture(text: Str) -> Bool {
+  rows = text.split('/').list()
+  3 <= rows.size <= 7 and rows.all(row => 3 <= row.size <= 7 and row.size == rows[0].size)
+}
+
 // Redraws a picture with # for barriers. Each closed chamber gets a letter, and open ones get dots.
 fn lettered(picture: Str, edges: Edges) -> Text {
+  require is_picture(picture)
+
   rows = picture.split('/').list()
   bounds = Bounds { left: 0, top: 0, right: rows[0].size - 1, bottom: rows.size - 1 }
   cells =
