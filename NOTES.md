@@ -48,7 +48,8 @@ None.
 - A front releases evenly along the whole line that's its gap beyond the cluster's outermost particle on its side, seeds included. The release is blocked if that line is outside the bounds.
 - A front from a wrapped side is refused, even with a weight of 0. One that starts outside the bounds is accepted.
 - A ring has room exactly while some release from it could land inside the bounds, on a free cell or not. It releases at 2^32 evenly spaced angles, so in the widest bounds it can run out while its circle still clips a corner.
-- There's no room once every source with a weight above 0 is a front whose line is outside, or a ring without room. Until then, those are still picked, and their releases are blocked. `grow` then releases no more, and moves the walkers that are left. If it's short of its count when they're gone or the patience is spent, it has run out of room, and hasn't stalled.
+- There's no room once every source with a weight above 0 is a front whose line is outside, or a ring without room. `grow` then releases no more, and moves the walkers that are left. If it's short of its count when they're gone or the patience is spent, it has run out of room, and hasn't stalled.
+- While another source has room, a front or a ring without any is still picked by its weight, and its releases are blocked.
 - A front with a gap of 0 never leaves the bounds, so with one `grow` may stall, but never runs out of room.
 - Walkers move in rounds, once each, in the order of the list. One that's released during a round waits for the next. When one leaves, the last in the list takes its place.
 - In `grow`, a move follows each blocked release, if anything is walking. So a crowd thins out when nearly all releases are blocked, and drains when they all are.
