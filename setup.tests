@@ -124,3 +124,10 @@ test "a front can't come from a wrapped side, but may run along a seam or toward
   place = Place.front(each(Side.top, Side.bottom), 2)
   expect Setup { ..narrow, sources: [Source { place }] }.check() succeeds
 }
+
+test "a front from a wrapped side is refused even with a weight of 0" {
+  sources = [Source { place: :ring(5) }, Source { place: :front(:left, 1), weight: 0 }]
+  expect Setup { ..sized(10, 10, sideways), sources }.check() fails :front_from_wrapped_side(:left)
+  expect "{SetupError.front_from_wrapped_side(:left)}"
+    == "a front can't come from the left edge, which is wrapped"
+}

@@ -39,6 +39,16 @@ test "an outlined obstacle grows just what a filled one does" {
   expect growth.cluster().particles == grown(sill(filled), 15_000, crowd).cluster().particles
 }
 
+test "a ring's releases are blocked inside an outline, just as on a filled obstacle" {
+  set_time_limit(120s)
+  filled = List.filled_by(101 * 101, i => cell(50 + i % 101, -50 + i / 101))
+  barriers = each(filled, filled.filter(at => at.x is 50 | 150 or at.y is -50 | 50))
+  setup = Setup { bounds: Bounds.square(2000), seeds: [Seed { cell: cell(0, 0) }], barriers }
+  growth = grown(setup, 10_000, 1)
+  expect growth.tally().released == 12_565 and growth.time == 3_966_650
+  expect growth.losses == Losses { escaped: 1692, blocked: 873 }
+}
+
 // Two kinds that each stick only to their own, between walls, with a seed for just the first.
 fn waiting_kind() -> Setup {
   Setup {
@@ -132,4 +142,21 @@ test "a kind's releases start once a particle that it sticks to has attached" (r
   expect growth.advance(roll)?.outcome is some(:attached(0))
   growth.release(roll)
   expect growth.walkers.map(walker => walker.kind) == [2]
+}
+
+test "the cluster divides no chamber, so a walker that it shuts in starts, and expires" {
+  fence = [cell(4, 5), cell(6, 5), cell(5, 4), cell(5, 6)].map(at => Seed { cell: at, kind: 1 })
+  var growth = Growth.new(Setup {
+    bounds: pane,
+    edges: walls,
+    seeds: [Seed { cell: cell(0, 0) }] + fence,
+    sources: [Source { place: :points([cell(5, 5)]) }],
+    kinds: List.filled(2, Kind { sticks_to: [1.0, 0.0], lifetime: 3 }),
+  })
+
+  var rng = random.new(1)
+  growth.release(rng.next())
+  expect growth.walkers.size == 1
+  for _ in 0..3 { expect growth.advance(rng.next())?.outcome is some(:bumped) }
+  expect growth.advance(rng.next())?.outcome is some(:lost(:expired))
 }

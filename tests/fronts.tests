@@ -1,6 +1,7 @@
 // Where a front releases its walkers.
 
-import frost { Bounds, Cell, Growth, Kind, Losses, Seed, Setup, Side, Source }
+import frost { Bounds, Cell, Growth, Kind, Losses, Seed, Setup, Side, Source, Stalled }
+import random
 
 fn cell(x: Int, y: Int) -> Cell { Cell { x, y } }
 
@@ -70,4 +71,13 @@ test "a front has a kind and a weight, like any other source" {
   for quarter in 0..4 { growth.release(u64(quarter) << 62) }
   expect growth.walkers.map(walker => (walker.kind, walker.cell.y))
     == [(0, -4), (0, -4), (0, -4), (1, 5)]
+}
+
+test "a front with a gap of 0 on a full row grows nothing, and stalls" {
+  var growth = sill(0), rng = random.new(1)
+  expect growth.grow(1, () => rng.next(), patience: 50) fails Stalled { patience: 50 }
+  expect growth.tally().released == 50 and growth.losses == Losses { blocked: 50 }
+  expect growth.time == 0
+  expect "{Stalled { patience: 50 }}"
+    == "nothing attached within a patience of 50 moves and releases"
 }

@@ -1,7 +1,9 @@
 // People keep a setup and a random seed in order to grow a picture again. So what those grow is
 // recorded here, and a change to the package has to leave it as it is.
 
-import frost { Bounds, Cell, Drift, Growth, Kind, Losses, Seed, Setup, Source }
+import frost {
+  Bounds, Cell, Drift, Edges, Growth, Kind, Losses, OutOfRoom, Seed, Setup, Source, Tally,
+}
 import random
 
 // Two kinds with uneven chances, which grow densely enough to have many nooks.
@@ -61,6 +63,35 @@ test "the same numbers give each particle the same parent as they used to" {
   set_time_limit(120s)
   expect hash_of_parents(true, 1) == 12460782482991783084
   expect hash_of_parents(true, 50) == 1419368831183496731
+}
+
+test "a growth with seams, a chamber, a crowd and a late seed ends as it used to" {
+  set_time_limit(120s)
+  filled = List.filled_by(11 * 11, i => Cell { x: 20 + i % 11, y: 60 + i / 11 })
+  var growth = Growth.new(Setup {
+    bounds: Bounds { left: 0, top: 0, right: 99, bottom: 99 },
+    edges: Edges { left: :wrapped, top: :wall, right: :wrapped, bottom: :wall },
+    seeds: [Seed { cell: Cell { x: 50, y: 99 } }],
+    barriers: filled.filter(at => at.x is 20 | 30 or at.y is 60 | 70),
+    sources: [Source { place: :front(:top, 3) }, Source { place: :front(:top, 3), kind: 1 }],
+    kinds: [
+      Kind { sticks_to: [1.0, 0.0], lifetime: 10_000 },
+      Kind { sticks_to: [0.0, 0.5], lifetime: 10_000 },
+    ],
+  })
+
+  var rng = random.new(1)
+  expect growth.grow(200, () => rng.next(), crowd: 4) succeeds
+  expect growth.tally().released == 390 and growth.losses.blocked == 187 and growth.time == 66_964
+
+  expect growth.plant(Cell { x: 0, y: 99 }, kind: 1) == 201
+  expect growth.grow(100_000, () => rng.next(), crowd: 4) fails OutOfRoom {}
+  expect growth.tally() == Tally { released: 1991, attached: 1734, lost: 257, walking: 0 }
+  expect growth.losses == Losses { blocked: 227, buried: 3, expired: 27 }
+  expect growth.time == 1_584_335
+
+  sizes = growth.cluster().branch_sizes()
+  expect sizes[0] == 968 and sizes[201] == 768
 }
 
 // Whether a walker attaches, given its chances for the neighbors on its left, on its right, above

@@ -1,6 +1,8 @@
 // What `grow` does once its rings have left the bounds.
 
-import frost { Bounds, Cell, Growth, Losses, OutOfRoom, Seed, Setup, Source, Stalled, Tally }
+import frost {
+  Bounds, Cell, Drift, Edges, Growth, Kind, Losses, OutOfRoom, Seed, Setup, Source, Stalled, Tally,
+}
 import random
 
 fn cell(x: Int, y: Int) -> Cell { Cell { x, y } }
@@ -40,4 +42,33 @@ test "a ring with any part inside has room, and may stall" {
   var growth = planted(cell(380, 280)), rng = random.new(1)
   expect growth.grow(3000, () => rng.next()) fails Stalled { .. }
   expect growth.tally().attached == 64
+}
+
+test "a ring without room is still picked by its weight, while another source has room" {
+  var growth = Growth.new(Setup {
+    ..one_seed(Bounds.square(10)),
+    sources: [Source { place: :ring(50), weight: 3 }, Source { place: :points([cell(0, -9)]) }],
+    kinds: [Kind { drift: Drift { y: 1.0 } }],
+  })
+
+  var rng = random.new(1)
+  expect growth.grow(5, () => rng.next()) succeeds
+  expect growth.cluster().particles[1..].map(particle => particle.cell)
+    == frost.line(cell(0, -1), cell(0, -5))
+  expect growth.tally().released == 30 and growth.losses == Losses { blocked: 25 }
+  expect growth.time == 35
+}
+
+test "a cluster that crosses a seam pushes its ring out of the bounds" {
+  var growth = Growth.new(Setup {
+    bounds: Bounds { left: 0, top: 0, right: 399, bottom: 399 },
+    edges: Edges { left: :wrapped, top: :wrapped, right: :wrapped, bottom: :wrapped },
+    seeds: [Seed { cell: cell(20, 20) }],
+  })
+
+  var rng = random.new(1)
+  expect growth.grow(5000, () => rng.next()) fails OutOfRoom {}
+  expect growth.tally() == Tally { released: 3313, attached: 964, lost: 2349, walking: 0 }
+  expect growth.losses == Losses { blocked: 2349 }
+  expect "{OutOfRoom {}}" == "ran out of room, since every front or ring is outside the bounds"
 }
