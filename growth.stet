@@ -106,7 +106,7 @@ pub type Growth {
   }
 
   // The sources know how far the cluster reaches.
-  claim @sources.bounds == @world.area.bounds and @sources.knows_its_room()
+  claim @sources.bounds == @world.area.bounds and @sources.is_room_up_to_date()
   claim every particle in @world.cluster.particles { @sources.extent.has(particle.cell) }
   claim any particle in @world.cluster.particles { particle.cell.x == @sources.extent.left }
   claim any particle in @world.cluster.particles { particle.cell.y == @sources.extent.top }
@@ -221,7 +221,7 @@ pub fn Growth.plant(edit self, cell: Cell, kind: Size = 0) -> Size fails PlantEr
 
   id = @world.cluster.particles.size
   @world.add(Particle { cell, kind, parent: none, arrived: @time })
-  @sources.stay_beyond(cell)
+  @sources.add_particle(cell)
   @seed_count += 1
   id
 }
@@ -253,11 +253,11 @@ pub fn Growth.grow(
   }
 
   claim if fails OutOfRoom(_) {
-    @has_only_rings_left() and @has_let_finish(old self, patience)
+    @is_out_of_room_ignoring_rings() and @has_let_finish(old self, patience)
   }
 
   claim if (old self).is_out_of_room() {
-    @has_only_rings_left() and @released == old @released and not fails Stalled(_)
+    @is_out_of_room_ignoring_rings() and @released == old @released and not fails Stalled(_)
   }
 
   claim terminates
@@ -326,30 +326,16 @@ pub spec fn Growth.has_used_up(self, earlier: Growth, patience: Size, crowd: Siz
   }
 }
 
-// Whether no release from any source could land inside the bounds.
-pub spec fn Growth.is_out_of_room(self) -> Bool {
-  @has_only_rings_left() and every source in @sources.list {
-    if source.weight > 0 and source.place is :ring(gap) { @sources.is_ring_outside(gap) }
-  }
+// Whether no release from any source could land inside the bounds. room.stet has the details.
+pub spec fn Growth.is_out_of_room(self) -> Bool { @sources.is_out_of_room() }
+
+// The same, but it says nothing about the rings, if there are any.
+pub spec fn Growth.is_out_of_room_ignoring_rings(self) -> Bool {
+  @sources.is_out_of_room_ignoring_rings()
 }
 
-// Whether every source with a weight above 0 is a ring, or a front that some particle has pushed
-// out of the bounds.
-pub spec fn Growth.has_only_rings_left(self) -> Bool {
-  bounds = @world.area.bounds
-  every source in @sources.list {
-    source.weight == 0
-      or source.place is :ring(_)
-      or (source.place is :front(side, gap) and any particle in @world.cluster.particles {
-        match side {
-          :left => particle.cell.x - gap < bounds.left
-          :right => particle.cell.x + gap > bounds.right
-          :top => particle.cell.y - gap < bounds.top
-          :bottom => particle.cell.y + gap > bounds.bottom
-        }
-      })
-  }
-}
+// That function's earlier name, which an importer's claims may still use.
+pub spec fn Growth.has_only_rings_left(self) -> Bool { @is_out_of_room_ignoring_rings() }
 
 // Whether every walker has finished, or else all of this patience has gone to moves since
 // `earlier`.
@@ -508,7 +494,7 @@ pub fn Growth.advance(edit self, roll: u64) -> Move? uses nothing {
     :bumped => @walkers[@turn].moves += 1
     :attached(parent) => {
       @world.add(Particle { cell, kind, parent, arrived: @time })
-      @sources.stay_beyond(cell)
+      @sources.add_particle(cell)
       _ = @walkers.swap_remove(@turn)
     }
     :lost(loss) => {

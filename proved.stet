@@ -24,7 +24,7 @@ pub fn grow_with_any_rolls(edit growth: Growth, count: Size, crowd: Size, patien
   }
 
   claim if fails OutOfRoom(_) {
-    growth.has_only_rings_left() and growth.has_let_finish(old growth, patience)
+    growth.is_out_of_room_ignoring_rings() and growth.has_let_finish(old growth, patience)
   }
 
   claim if (old growth).is_out_of_room() {

@@ -1,5 +1,7 @@
 // Picks where the next particle is released, and what kind it is.
 
+part room
+
 import math { tau }
 import ./grid { Bounds, Cell, Side }
 import ./odds { Odds }
@@ -11,16 +13,19 @@ internal type Sources {
   pub readonly bounds: Bounds,
   pub readonly extent: Bounds,  // The smallest rectangle that holds the cluster.
   center: Cell,
-  reach: F64 = 0.0,  // How far the cluster's farthest particle is from the center.
-  // The position of the first source that can release, or the size of the list if none can. Room
-  // never comes back, so each of those before it only had to be passed over once.
-  first_able: Size = 0,
+  reach: F64 = 0.0,           // How far the cluster's farthest particle is from the center.
+  first_with_room: Size = 0,  // A position in the list, or its size if no source has room.
 }
+  claim @bounds.has(Cell { x: @extent.left, y: @extent.top })
+  claim @bounds.has(Cell { x: @extent.right, y: @extent.bottom })
+  claim every at, source in @list {
+    if at < @first_with_room { @lacks_room_or_is_ring(source) }
+  }
 
 internal fn Sources.new(list: [Source], seeds: [Seed], bounds: Bounds) -> Sources {
   require not seeds.is_empty()
   proved require every seed in seeds { bounds.has(seed.cell) }
-  claim result.list == list and result.bounds == bounds and result.knows_its_room()
+  claim result.list == list and result.bounds == bounds and result.is_room_up_to_date()
   claim every seed in seeds { result.extent.has(seed.cell) }
   claim any seed in seeds { seed.cell.x == result.extent.left }
   claim any seed in seeds { seed.cell.y == result.extent.top }
@@ -39,8 +44,8 @@ internal fn Sources.new(list: [Source], seeds: [Seed], bounds: Bounds) -> Source
     },
   }
 
-  sources.find_first_able()
-  for seed in seeds { sources.stay_beyond(seed.cell) }
+  sources.update_room()
+  for seed in seeds { sources.add_particle(seed.cell) }
   sources
 }
 
@@ -52,10 +57,11 @@ fn middle(values: [Int]) -> Int {
   (low + high).floor_div(2)
 }
 
-// Keeps the rings and fronts outside a new particle of the cluster.
-internal fn Sources.stay_beyond(edit self, particle: Cell) {
-  proved require @bounds.has(particle) and @knows_its_room()
-  claim @knows_its_room() and @first_able >= old @first_able
+// Moves the rings and fronts out beyond a new particle of the cluster, and updates the room, which
+// that can use up.
+internal fn Sources.add_particle(edit self, particle: Cell) {
+  proved require @bounds.has(particle) and @is_room_up_to_date()
+  claim @is_room_up_to_date() and @first_with_room >= old @first_with_room
 
   from_center = F64(particle.x - @center.x).hypot(F64(particle.y - @center.y))
   if from_center <= @reach and @extent.has(particle) { return }
@@ -67,77 +73,7 @@ internal fn Sources.stay_beyond(edit self, particle: Cell) {
     bottom: max(@extent.bottom, particle.y),
   }
 
-  @find_first_able()
-}
-
-fn Sources.find_first_able(edit self) {
-  proved require @has_skipped_rightly()
-  claim @knows_its_room() and @extent == old @extent and @first_able >= old @first_able
-
-  while @first_able < @list.size and not @can_release(@list[@first_able]) { @first_able += 1 }
-}
-
-// It's false once every source with a weight above 0 is a front or a ring that's wholly outside the
-// bounds.
-internal fn Sources.has_room(self) -> Bool { @first_able < @list.size }
-
-fn Sources.can_release(self, source: Source) -> Bool {
-  source.weight > 0 and match source.place {
-    :front(side, gap) => @bounds.has(@on_front(side, gap, 0))
-    :ring(gap) => @ring_has_room(gap)
-    :points(_) => true
-  }
-}
-
-// The center is inside the bounds, so the last releases to leave them are those toward a corner. On
-// a large ring the spots are cells apart, so this tries the spots themselves, and not the circle.
-fn Sources.ring_has_room(self, gap: u32) -> Bool {
-  claim if result { not @is_ring_outside(gap) }
-
-  for x in [F64(@bounds.left - @center.x) - 0.5, F64(@bounds.right - @center.x) + 0.5] {
-    for y in [F64(@bounds.top - @center.y) - 0.5, F64(@bounds.bottom - @center.y) + 0.5] {
-      toward_corner = nearest(y.atan2(x) / tau * odds.rolls)
-      for spot in toward_corner - 1..=toward_corner + 1 {
-        if @bounds.has(@on_ring(gap, u32.wrap(spot))) { return true }
-      }
-    }
-  }
-
-  false
-}
-
-// Whether `first_able` is up to date.
-internal spec fn Sources.knows_its_room(self) -> Bool {
-  @has_skipped_rightly()
-    and if @list.get(@first_able) is some(source) {
-      not @is_idle(source) and if source.place is :ring(gap) { not @is_ring_outside(gap) }
-    }
-}
-
-// Whether the cluster is inside the bounds, and the sources before `first_able` are idle or are
-// rings. That those rings are outside is only tested.
-spec fn Sources.has_skipped_rightly(self) -> Bool {
-  @bounds.has(Cell { x: @extent.left, y: @extent.top })
-    and @bounds.has(Cell { x: @extent.right, y: @extent.bottom })
-    and every at, source in @list {
-      if at < @first_able { @is_idle(source) or source.place is :ring(_) }
-    }
-}
-
-// Whether the source has no weight, or is a front that's beyond the bounds.
-spec fn Sources.is_idle(self, source: Source) -> Bool {
-  source.weight == 0
-    or (source.place is :front(side, gap) and match side {
-      :left => @extent.left - gap < @bounds.left
-      :right => @extent.right + gap > @bounds.right
-      :top => @extent.top - gap < @bounds.top
-      :bottom => @extent.bottom + gap > @bounds.bottom
-    })
-}
-
-// Whether every release from the ring with this gap lands outside the bounds.
-internal spec fn Sources.is_ring_outside(self, gap: u32) -> Bool {
-  every spot: u32 { not @bounds.has(@on_ring(gap, spot)) }
+  @update_room()
 }
 
 // Returns a cell and a kind. The roll's high half picks the source, and its low half the cell.
