@@ -1,7 +1,6 @@
 import ./grid { Bounds }
 import ./setup { Drift, Seed }
-
-fn cell(x: Int, y: Int) -> Cell { Cell { x, y } }
+import ./tests/helpers { cell }
 
 // Walkers go straight to the right, where a seed is at (0, 0) and a barrier at (0, 1).
 fn windy(lifetime: Size = 100) -> Growth {

@@ -2,6 +2,7 @@
 // it.
 
 import random
+import ./tests/helpers { cell }
 
 // Whether any of the first source's 2^32 spots is inside the bounds. Each quarter turn starts on an
 // axis and comes ever closer to the next, so its best spot is the first that's close enough.

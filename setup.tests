@@ -1,10 +1,9 @@
-const origin = Cell { x: 0, y: 0 }
+import ./tests/helpers { one_seed, origin, sideways }
+
 const outside = Cell { x: 11, y: 0 }
 const nan = 0.0 / 0.0
 
-fn basic() -> Setup {
-  Setup { bounds: Bounds.square(10), seeds: [Seed { cell: origin }] }
-}
+fn basic() -> Setup { one_seed(Bounds.square(10)) }
 
 fn with_kind(kind: Kind) -> Setup { Setup { ..basic(), kinds: [kind] } }
 fn with_source(source: Source) -> Setup { Setup { ..basic(), sources: [source] } }
@@ -77,7 +76,6 @@ test "an error says where the fault is" {
   expect "{SetupError.outside_bounds(outside)}" == "(11, 0) is outside the bounds"
 }
 
-const sideways = Edges { left: :wrapped, right: :wrapped }
 const upright = Edges { top: :wrapped, bottom: :wrapped }
 
 test "a wrapped edge needs its opposite to be wrapped too" {

@@ -1,4 +1,4 @@
-fn cell(x: Int, y: Int) -> Cell { Cell { x, y } }
+import ./tests/helpers { cell }
 
 // A roll that is so many eighths of the way through the sources, and through a source's cells.
 fn eighths(source: Int, spot: Int) -> u64 { (u64(source) << 61) | (u64(spot) << 29) }

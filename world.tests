@@ -1,6 +1,5 @@
 import ./setup { Drift, Seed }
-
-fn cell(x: Int, y: Int) -> Cell { Cell { x, y } }
+import ./tests/helpers { cell }
 
 // Seeds of kinds 0 and 1 stand on either side of (0, 0), and there's a barrier at (3, 3).
 fn small_world() -> World {

@@ -1,27 +1,13 @@
 // A source doesn't start a walker in a chamber where it could neither stick nor escape.
 
-import frost { Bounds, Cell, Edges, Growth, Kind, Losses, Seed, Setup, Source, Tally }
+import frost { Bounds, Edges, Growth, Kind, Losses, Seed, Setup, Source, Tally }
 import random
-
-const walls = Edges { left: :wall, top: :wall, right: :wall, bottom: :wall }
-
-fn cell(x: Int, y: Int) -> Cell { Cell { x, y } }
+import ./helpers { cell, filled, one_seed, outlined, pane, sill, walls }
 
 fn grown(setup: Setup, count: Size, crowd: Size) -> Growth {
   var growth = Growth.new(setup), rng = random.new(1)
   growth.grow(count, () => rng.next(), crowd)
   growth
-}
-
-// The README's sill.
-fn sill(barriers: List<Cell>) -> Setup {
-  Setup {
-    bounds: Bounds { left: 0, top: 0, right: 799, bottom: 400 },
-    edges: Edges { left: :wrapped, top: :wall, right: :wrapped },
-    seeds: frost.line(cell(0, 400), cell(799, 400)).map(at => Seed { cell: at }),
-    barriers,
-    sources: [Source { place: :front(:top, 5) }],
-  }
 }
 
 test "an outlined obstacle grows just what a filled one does" {
@@ -31,20 +17,19 @@ test "an outlined obstacle grows just what a filled one does" {
     (12, 16_251, Losses { blocked: 1239, buried: 1 }, 11),
   )
 
-  filled = List.filled_by(101 * 151, i => cell(350 + i % 101, 200 + i / 101))
-  outline = filled.filter(at => at.x is 350 | 450 or at.y is 200 | 350)
-  growth = grown(sill(outline), 15_000, crowd)
+  obstacle = Bounds { left: 350, top: 200, right: 450, bottom: 350 }
+  growth = grown(Setup { ..sill(), barriers: outlined(obstacle) }, 15_000, crowd)
   expect growth.losses == losses
   expect growth.tally().released == released and growth.tally().walking == walking
-  expect growth.cluster().particles == grown(sill(filled), 15_000, crowd).cluster().particles
+  expect growth.cluster().particles
+    == grown(Setup { ..sill(), barriers: filled(obstacle) }, 15_000, crowd).cluster().particles
 }
 
 test "a ring's releases are blocked inside an outline, just as on a filled obstacle" {
   set_time_limit(120s)
-  filled = List.filled_by(101 * 101, i => cell(50 + i % 101, -50 + i / 101))
-  barriers = each(filled, filled.filter(at => at.x is 50 | 150 or at.y is -50 | 50))
-  setup = Setup { bounds: Bounds.square(2000), seeds: [Seed { cell: cell(0, 0) }], barriers }
-  growth = grown(setup, 10_000, 1)
+  obstacle = Bounds { left: 50, top: -50, right: 150, bottom: 50 }
+  barriers = each(outlined(obstacle), filled(obstacle))
+  growth = grown(Setup { ..one_seed(Bounds.square(2000)), barriers }, 10_000, 1)
   expect growth.tally().released == 12_565 and growth.time == 3_966_650
   expect growth.losses == Losses { escaped: 1692, blocked: 873 }
 }
@@ -82,8 +67,6 @@ fn starts(growth: Growth) -> Bool {
   expect after.tally().released == 1 and after.losses.blocked + after.walkers.size == 1
   after.walkers.size == 1
 }
-
-const pane = Bounds { left: 0, top: 0, right: 9, bottom: 9 }
 
 test "barriers that meet only at their corners close a chamber, but not to a release by hand" {
   setup = Setup {

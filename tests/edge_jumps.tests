@@ -2,8 +2,7 @@
 
 import frost { Bounds, Cell, Drift, Edge, Edges, Growth, Kind, Outcome, Seed, Setup }
 import random
-
-fn cell(x: Int, y: Int) -> Cell { Cell { x, y } }
+import ./helpers { cell }
 
 // The outcome of one move from each of 512 evenly spread rolls.
 fn first_moves(setup: Setup, start: Cell) -> List<Outcome> {

@@ -4,13 +4,12 @@ import frost {
   Bounds, Cell, Drift, Edges, Growth, Kind, Outcome, Particle, Seed, Setup, Side, Source,
 }
 import random
-
-fn cell(x: Int, y: Int) -> Cell { Cell { x, y } }
+import ./helpers { both_ways, cell, pane, seeds_at, sideways, walls }
 
 // Every walker goes straight toward one side, for five moves.
 fn windy(edges: Edges, side: Side = :right) -> Setup {
   Setup {
-    bounds: Bounds { left: 0, top: 0, right: 9, bottom: 9 },
+    bounds: pane,
     edges,
     seeds: [Seed { cell: cell(5, 9) }],
     kinds: [Kind { drift: Drift { x: F64(side.dx), y: F64(side.dy) }, lifetime: 5 }],
@@ -57,7 +56,7 @@ test "by single steps, walls grow just what barriers around the bounds would" (s
   corners = [cell(-6, -6), cell(6, -6), cell(6, 6), cell(-6, 6)]
   walled = Setup {
     bounds: Bounds.square(5),
-    edges: Edges { left: :wall, top: :wall, right: :wall, bottom: :wall },
+    edges: walls,
     seeds: [Seed { cell: cell(0, 5) }],
     sources: [Source { place: :points([cell(-5, -5), cell(5, -5)]) }],
     kinds: [Kind { sticks_to: [0.5], drift: Drift { x: 0.1 } }],
@@ -74,9 +73,6 @@ fn grown(setup: Setup, seed: Int) -> List<Particle> {
   growth.grow(6, () => rng.next())
   growth.cluster().particles
 }
-
-const sideways = Edges { left: :wrapped, right: :wrapped }
-const both_ways = Edges { ..sideways, top: :wrapped, bottom: :wrapped }
 
 test "a walker steps across a seam, and carries on" {
   steps = [9, 0, 1, 2, 3].map(x => Outcome.stepped(cell(x, 0)))
@@ -105,8 +101,7 @@ test "a release outside the bounds is blocked, even beyond a seam" {
 
 // The growth after a walker has made one move from (9, 5).
 fn after_one_move(edges: Edges, seeds: [Cell], roll: u64) -> Growth {
-  bounds = Bounds { left: 0, top: 0, right: 9, bottom: 9 }
-  var growth = Growth.new(Setup { bounds, edges, seeds: seeds.map(at => Seed { cell: at }) })
+  var growth = Growth.new(Setup { bounds: pane, edges, seeds: seeds_at(seeds) })
   growth.release_at(cell(9, 5))
   _ = growth.advance(roll)
   growth

@@ -2,8 +2,7 @@
 
 import frost { Bounds, Cell, Growth, Kind, Losses, Seed, Setup, Side, Source, Stalled }
 import random
-
-fn cell(x: Int, y: Int) -> Cell { Cell { x, y } }
+import ./helpers { cell, seeds_at, small_sill }
 
 // Where the walkers start, for this many evenly spread rolls. The growth is left as it was.
 fn releases(growth: Growth, rolls: Size) -> List<Cell> {
@@ -12,17 +11,8 @@ fn releases(growth: Growth, rolls: Size) -> List<Cell> {
   released.walkers.map(walker => walker.cell)
 }
 
-fn sill(gap: u32, barriers: List<Cell> = []) -> Growth {
-  Growth.new(Setup {
-    bounds: Bounds { left: 0, top: 0, right: 9, bottom: 20 },
-    seeds: frost.line(cell(0, 20), cell(9, 20)).map(at => Seed { cell: at }),
-    barriers,
-    sources: [Source { place: :front(:top, gap) }],
-  })
-}
-
 test "a front releases evenly along its row, which rises as the cluster does" {
-  var growth = sill(3)
+  var growth = Growth.new(small_sill(3))
   expect releases(growth, 1000) == List.filled_by(1000, i => cell(i / 100, 17))
 
   growth.release_at(cell(4, 19))
@@ -40,7 +30,7 @@ test "a front on any side spans the bounds, beyond the outermost particle on tha
 
   growth = Growth.new(Setup {
     bounds: Bounds { left: -5, top: 2, right: 9, bottom: 20 },
-    seeds: [cell(1, 10), cell(-1, 12), cell(5, 9), cell(2, 8)].map(at => Seed { cell: at }),
+    seeds: seeds_at([cell(1, 10), cell(-1, 12), cell(5, 9), cell(2, 8)]),
     sources: [Source { place: :front(side, 2) }],
   })
 
@@ -49,10 +39,11 @@ test "a front on any side spans the bounds, beyond the outermost particle on tha
 }
 
 test "a release from a front is blocked if its cell isn't free, or its line is outside" {
-  expect releases(sill(3, [cell(2, 17)]), 10).map(at => at.x) == [0, 1, 3, 4, 5, 6, 7, 8, 9]
-  expect releases(sill(20), 10).size == 10
+  barred = Growth.new(Setup { ..small_sill(3), barriers: [cell(2, 17)] })
+  expect releases(barred, 10).map(at => at.x) == [0, 1, 3, 4, 5, 6, 7, 8, 9]
+  expect releases(Growth.new(small_sill(20)), 10).size == 10
 
-  var growth = sill(each(0, 21))
+  var growth = Growth.new(small_sill(each(0, 21)))
   growth.release(each(0, ~u64(0)))
   expect growth.losses == Losses { blocked: 1 }
 }
@@ -74,7 +65,7 @@ test "a front has a kind and a weight, like any other source" {
 }
 
 test "a front with a gap of 0 on a full row grows nothing, and stalls" {
-  var growth = sill(0), rng = random.new(1)
+  var growth = Growth.new(small_sill(0)), rng = random.new(1)
   expect growth.grow(1, () => rng.next(), patience: 50) fails Stalled { patience: 50 }
   expect growth.tally().released == 50 and growth.losses == Losses { blocked: 50 }
   expect growth.time == 0

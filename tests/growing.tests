@@ -2,12 +2,7 @@
 
 import frost { Bounds, Cell, Drift, Growth, Kind, Seed, Setup, Source, Stalled }
 import random
-
-const origin = Cell { x: 0, y: 0 }
-
-fn one_seed(radius: Size) -> Setup {
-  Setup { bounds: Bounds.square(radius), seeds: [Seed { cell: origin }] }
-}
+import ./helpers { one_seed }
 
 fn grown(setup: Setup, count: Size, seed: Int, crowd: Size = 1) -> Growth {
   var growth = Growth.new(setup), rng = random.new(seed)
@@ -19,7 +14,7 @@ fn length(cell: Cell) -> F64 { F64(cell.x).hypot(F64(cell.y)) }
 
 test "grow attaches as many as it's asked to, and leaves the rest of the crowd walking" {
   crowd: Size = each(1, 8)
-  growth = grown(one_seed(30), 40, 1, crowd)
+  growth = grown(one_seed(Bounds.square(30)), 40, 1, crowd)
   tally = growth.tally()
   expect tally.attached == 40 and tally.walking == crowd - 1
   expect tally.released == 40 + tally.lost + crowd - 1
@@ -27,15 +22,17 @@ test "grow attaches as many as it's asked to, and leaves the rest of the crowd w
 }
 
 test "the same numbers grow the same cluster, in one call or in several" {
-  var growth = Growth.new(one_seed(30)), rng = random.new(1)
+  var growth = Growth.new(one_seed(Bounds.square(30))), rng = random.new(1)
   for count in [0, 1, 25, 14] { growth.grow(count, () => rng.next(), crowd: 3) }
-  expect growth.cluster().particles == grown(one_seed(30), 40, 1, 3).cluster().particles
-  expect growth.cluster().particles != grown(one_seed(30), 40, 2, 3).cluster().particles
+  expect growth.cluster().particles
+    == grown(one_seed(Bounds.square(30)), 40, 1, 3).cluster().particles
+  expect growth.cluster().particles
+    != grown(one_seed(Bounds.square(30)), 40, 2, 3).cluster().particles
 }
 
 test "grow does what release and advance would, with the same numbers" {
   crowd: Size = each(1, 5)
-  var by_hand = Growth.new(one_seed(30)), rng = random.new(1)
+  var by_hand = Growth.new(one_seed(Bounds.square(30))), rng = random.new(1)
   while by_hand.tally().attached < 100 {
     if by_hand.walkers.size < crowd {
       by_hand.release(rng.next())
@@ -44,13 +41,13 @@ test "grow does what release and advance would, with the same numbers" {
     }
   }
 
-  growth = grown(one_seed(30), 100, 1, crowd)
+  growth = grown(one_seed(Bounds.square(30)), 100, 1, crowd)
   expect growth.cluster().particles == by_hand.cluster().particles
   expect growth.walkers == by_hand.walkers and growth.losses == by_hand.losses
 }
 
 test "a ring stays its gap beyond the farthest particle, as the cluster grows" {
-  growth = grown(one_seed(100), each(0, 10, 200), 1)
+  growth = grown(one_seed(Bounds.square(100)), each(0, 10, 200), 1)
   reach = growth.cluster().particles.map(particle => length(particle.cell)).max() else 0.0
   var released = copy growth
   for sixteenth in 0..16 { released.release(u64(sixteenth) << 28) }
@@ -62,7 +59,7 @@ test "a ring stays its gap beyond the farthest particle, as the cluster grows" {
 
 test "growth stalls once the cluster covers its source, and keeps what it has" {
   setup = Setup {
-    ..one_seed(10),
+    ..one_seed(Bounds.square(10)),
     sources: [Source { place: :points([Cell { x: 0, y: -4 }]) }],
     kinds: [Kind { drift: Drift { y: 1.0 } }],
   }
@@ -74,7 +71,7 @@ test "growth stalls once the cluster covers its source, and keeps what it has" {
 
 test "the rest of a crowd still arrives once the cluster covers its source" {
   var growth = Growth.new(Setup {
-    ..one_seed(10),
+    ..one_seed(Bounds.square(10)),
     sources: [Source { place: :points([Cell { x: 0, y: -1 }]) }],
     kinds: [Kind { drift: Drift { y: 1.0 } }],
   })
@@ -86,7 +83,7 @@ test "the rest of a crowd still arrives once the cluster covers its source" {
 }
 
 test "stalls change nothing that grows, however often releases are blocked" {
-  setup = Setup { ..one_seed(8), sources: [Source { place: :ring(6) }] }
+  setup = Setup { ..one_seed(Bounds.square(8)), sources: [Source { place: :ring(6) }] }
   var growth = Growth.new(setup), rng = random.new(1)
   patience: Size = each(1, 2, 7)
   while growth.tally().attached < 12 {
@@ -99,7 +96,7 @@ test "stalls change nothing that grows, however often releases are blocked" {
 
 test "the patience starts again with each particle" {
   var growth = Growth.new(Setup {
-    ..one_seed(10),
+    ..one_seed(Bounds.square(10)),
     sources: [Source { place: :points([Cell { x: 0, y: -4 }]) }],
     kinds: [Kind { drift: Drift { y: 1.0 } }],
   })
@@ -110,7 +107,7 @@ test "the patience starts again with each particle" {
 
 test "a walker gets its turns in a crowd whose other members escape on their first move" {
   var growth = Growth.new(Setup {
-    ..one_seed(10),
+    ..one_seed(Bounds.square(10)),
     sources: [Source { place: :points([Cell { x: 5, y: 10 }]) }],
     kinds: [Kind { drift: Drift { y: 1.0 } }],
   })
@@ -120,7 +117,8 @@ test "a walker gets its turns in a crowd whose other members escape on their fir
 }
 
 test "growth stalls if nothing can stick" {
-  var growth = Growth.new(Setup { ..one_seed(10), kinds: [Kind { sticks_to: [0.0] }] })
+  var growth =
+    Growth.new(Setup { ..one_seed(Bounds.square(10)), kinds: [Kind { sticks_to: [0.0] }] })
   var rng = random.new(1)
   expect growth.grow(1, () => rng.next(), patience: 5000) fails Stalled { .. }
   expect growth.cluster().particles.size == 1
@@ -141,7 +139,7 @@ test "kinds that only stick to their own grow separate trees" {
 }
 
 test "a walker far from everything crosses the largest bounds in a few long jumps" {
-  var growth = Growth.new(one_seed(1 << 30)), rng = random.new(1)
+  var growth = Growth.new(one_seed(Bounds.square(1 << 30))), rng = random.new(1)
   growth.release_at(Cell { x: 1 << 29, y: 0 })
   expect growth.advance(rng.next()) is some(move)
     and move.outcome is :jumped(to)
@@ -152,7 +150,8 @@ test "a walker far from everything crosses the largest bounds in a few long jump
 }
 
 test "without long jumps, a walker only steps" {
-  var growth = Growth.new(Setup { ..one_seed(100), long_jumps: false }), rng = random.new(1)
+  var growth = Growth.new(Setup { ..one_seed(Bounds.square(100)), long_jumps: false })
+  var rng = random.new(1)
   growth.release_at(Cell { x: 50, y: 50 })
   for _ in 0..40 {
     expect growth.advance(rng.next())?.outcome is some(:stepped(_))
@@ -167,8 +166,12 @@ test "nothing gets through a closed barrier, even a thin and slanted one" {
     Cell { x: 0, y: 40 },
   ]
   barriers = [0, 1, 2, 3].flat_map(i => frost.line(corners[i], corners[(i + 1) % 4]))
-  var growth =
-    Growth.new(Setup { ..one_seed(300), barriers, sources: [Source { place: :ring(60) }] })
+  var growth = Growth.new(Setup {
+    ..one_seed(Bounds.square(300)),
+    barriers,
+    sources: [Source { place: :ring(60) }],
+  })
+
   var rng = random.new(1)
   expect growth.grow(1, () => rng.next(), patience: 200_000) fails Stalled { .. }
   expect growth.losses.escaped > 100
@@ -179,7 +182,8 @@ test "classic frost has a dimension near 1.71" {
   set_time_limit(120s)
   var total = 0.0
   for seed in 0..12 {
-    total += grown(one_seed(1000), 2000, seed).cluster().fractal_dimension() else panic("too small")
+    total += grown(one_seed(Bounds.square(1000)), 2000, seed).cluster().fractal_dimension()
+      else panic("too small")
   }
 
   expect (total / 12.0).is_near(1.71, 0.06)
@@ -187,25 +191,26 @@ test "classic frost has a dimension near 1.71" {
 
 test "frost that grows out of a narrow channel gets no dimension" {
   set_time_limit(120s)
-  walls = [-1, 1].flat_map(x => frost.line(Cell { x, y: -30 }, Cell { x, y: 1 }))
-  setup = Setup { ..one_seed(2000), barriers: walls + [Cell { x: 0, y: 1 }] }
+  banks = [-1, 1].flat_map(x => frost.line(Cell { x, y: -30 }, Cell { x, y: 1 }))
+  setup = Setup { ..one_seed(Bounds.square(2000)), barriers: banks + [Cell { x: 0, y: 1 }] }
   expect grown(setup, 3000, 1).cluster().fractal_dimension() is none
 }
 
 test "the patch that a dense crowd grows has a dimension of 2" {
   set_time_limit(120s)
-  expect grown(one_seed(2000), 3000, 1, crowd: 3000).cluster().fractal_dimension() == 2.0
+  expect grown(one_seed(Bounds.square(2000)), 3000, 1, crowd: 3000).cluster().fractal_dimension()
+    == 2.0
 }
 
 test "the patch that a low sticking chance grows has a dimension of 2" {
   set_time_limit(120s)
-  setup = Setup { ..one_seed(2000), kinds: [Kind { sticks_to: [0.01] }] }
+  setup = Setup { ..one_seed(Bounds.square(2000)), kinds: [Kind { sticks_to: [0.01] }] }
   expect grown(setup, 3000, 1).cluster().fractal_dimension() == 2.0
 }
 
 test "a straight needle has a dimension of 1" {
   setup = Setup {
-    ..one_seed(2000),
+    ..one_seed(Bounds.square(2000)),
     sources: [Source { place: :points([Cell { x: 0, y: -1500 }]) }],
     kinds: [Kind { drift: Drift { y: 1.0 } }],
   }
@@ -214,7 +219,7 @@ test "a straight needle has a dimension of 1" {
 }
 
 test "classic frost from random seed 1 keeps its dimension, its tally and its time" {
-  growth = grown(one_seed(2000), 3000, 1)
+  growth = grown(one_seed(Bounds.square(2000)), 3000, 1)
   expect growth.cluster().fractal_dimension()?.to_fixed(6) == "1.731388"
   expect growth.tally().released == 3298 and growth.losses == frost.Losses { escaped: 298 }
   expect growth.time == 240_259
@@ -226,7 +231,7 @@ test "each walker follows the drift and lifetime of its own kind" {
     Kind { sticks_to: [1.0, 1.0], drift: Drift { y: -1.0 }, lifetime: 3 },
   ]
 
-  var growth = Growth.new(Setup { ..one_seed(20), kinds }), rng = random.new(1)
+  var growth = Growth.new(Setup { ..one_seed(Bounds.square(20)), kinds }), rng = random.new(1)
   for kind in 0..2 { growth.release_at(Cell { x: 5, y: 5 }, kind) }
   for _ in 0..6 { _ = growth.advance(rng.next()) }
   expect growth.walkers.map(walker => walker.cell) == [Cell { x: 8, y: 5 }, Cell { x: 5, y: 2 }]
@@ -245,7 +250,7 @@ test "any allowed drift works, however faint or close to the limit" (
   strength = if is_strong { 1.0 - faint } else { faint }
   x = strength * F64(share) / 255.0
   drift = Drift { x, y: x - strength }
-  var growth = Growth.new(Setup { ..one_seed(1 << 30), kinds: [Kind { drift }] })
+  var growth = Growth.new(Setup { ..one_seed(Bounds.square(1 << 30)), kinds: [Kind { drift }] })
   var rng = random.new(1)
   growth.release_at(Cell { x: 1 << 29, y: 0 })
   for roll in [0, ~u64(0), rng.next()] { expect growth.advance(roll) is not none }

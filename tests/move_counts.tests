@@ -1,14 +1,14 @@
 // Shows where long jumps do change the odds. A jump is one move, however many steps it stands for,
 // so whatever counts moves can tell the difference.
 
-import frost { Bounds, Cell, Drift, Growth, Kind, Seed, Setup }
+import frost { Bounds, Cell, Drift, Growth, Kind, Setup }
 import random
+import ./helpers { cell, one_seed, seeds_at }
 
 // Of 20,000 separate walkers from (30, 0), how many attach to a seed at (0, 0) within 200 moves.
 fn attached_in_short_life(long_jumps: Bool) -> Int {
   fresh = Growth.new(Setup {
-    bounds: Bounds.square(200),
-    seeds: [Seed { cell: Cell { x: 0, y: 0 } }],
+    ..one_seed(Bounds.square(200)),
     kinds: [Kind { lifetime: 200 }],
     long_jumps,
   })
@@ -30,13 +30,12 @@ test "long jumps take a walker farther in its lifetime, so more attach" {
   expect attached_in_short_life(long_jumps: false) == 13
 }
 
-// Two walkers drift toward a wall of seeds, from 10 and 40 cells away. Of 1,000 such races, this is
-// how many the farther one wins.
+// Two walkers drift toward a column of seeds, from 10 and 40 cells away. Of 1,000 such races, this
+// is how many the farther one wins.
 fn overtakings(long_jumps: Bool) -> Int {
-  wall = frost.line(Cell { x: 0, y: -200 }, Cell { x: 0, y: 200 })
   fresh = Growth.new(Setup {
     bounds: Bounds.square(200),
-    seeds: wall.map(cell => Seed { cell }),
+    seeds: seeds_at(frost.line(cell(0, -200), cell(0, 200))),
     kinds: [Kind { drift: Drift { x: -0.5 } }],
     long_jumps,
   })
@@ -60,7 +59,7 @@ test "in a crowd, long jumps change who arrives first, and so what the others fi
 fn stalls(long_jumps: Bool) -> Bool {
   var growth = Growth.new(Setup {
     bounds: Bounds.square(1000),
-    seeds: frost.line(Cell { x: 0, y: -1000 }, Cell { x: 0, y: 1000 }).map(cell => Seed { cell }),
+    seeds: seeds_at(frost.line(cell(0, -1000), cell(0, 1000))),
     kinds: [Kind { drift: Drift { x: -0.1 } }],
     long_jumps,
   })

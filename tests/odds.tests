@@ -3,6 +3,7 @@
 
 import frost { Bounds, Cell, Drift, Edge, Edges, Growth, Kind, Particle, Seed, Setup, Source }
 import random
+import ./helpers { both_ways, walls }
 
 const size = 40
 const start = Cell { x: 11, y: 13 }
@@ -188,8 +189,8 @@ test "they do so around a cluster that has grown, too" {
 test "they do so among walls and seams, with a drift along them or across them" {
   set_time_limit(120s)
   edges = each(
-    Edges { left: :wall, top: :wall, right: :wall, bottom: :wall },
-    Edges { left: :wrapped, top: :wrapped, right: :wrapped, bottom: :wrapped },
+    walls,
+    both_ways,
     Edges { left: :wall, top: :wrapped, bottom: :wrapped },
     Edges { left: :wrapped, top: :wall, right: :wrapped },
   )

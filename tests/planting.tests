@@ -1,19 +1,10 @@
 // Seeds that are planted while the cluster grows.
 
 import frost {
-  Bounds, Cell, Edges, Growth, Kind, Losses, OutOfRoom, Outcome, Particle, PlantError, Seed, Setup,
-  Source, Tally,
+  Bounds, Cell, Growth, Kind, Losses, OutOfRoom, Outcome, Particle, Seed, Setup, Tally,
 }
 import random
-
-fn cell(x: Int, y: Int) -> Cell { Cell { x, y } }
-
-fn pane() -> Setup {
-  Setup {
-    bounds: Bounds { left: 0, top: 0, right: 9, bottom: 9 },
-    seeds: [Seed { cell: cell(0, 0) }],
-  }
-}
+import ./helpers { cell, one_seed, pane, sideways, sill, small_sill }
 
 // What happens to a lone walker on its first move.
 fn first_move(edit growth: Growth, at: Cell, roll: u64, kind: Size = 0) -> Outcome {
@@ -23,7 +14,7 @@ fn first_move(edit growth: Growth, at: Cell, roll: u64, kind: Size = 0) -> Outco
 
 // The setup's seed and a planted one, each with a child.
 fn two_trees(roll: u64) -> Growth {
-  var growth = Growth.new(pane())
+  var growth = Growth.new(one_seed(pane))
   expect first_move(edit growth, cell(1, 0), roll) == :attached(0)
   expect growth.plant(cell(5, 5)) == 2
   expect first_move(edit growth, cell(5, 6), roll) == :attached(2)
@@ -46,7 +37,7 @@ test "a planted seed takes the next id and the current time, and roots its own t
 
 test "walkers stick to a planted seed by its kind" (roll: u64) {
   kinds = [Kind { sticks_to: [1.0, 0.0] }, Kind { sticks_to: [0.0, 1.0] }]
-  var growth = Growth.new(Setup { ..pane(), kinds })
+  var growth = Growth.new(Setup { ..one_seed(pane), kinds })
   expect growth.plant(cell(5, 5), kind: 1) == 1
 
   var other = copy growth
@@ -55,20 +46,15 @@ test "walkers stick to a planted seed by its kind" (roll: u64) {
 }
 
 test "a planted seed catches a walker across a seam, and is unrolled at its cell" (roll: u64) {
-  edges = Edges { left: :wrapped, right: :wrapped }
-  var growth = Growth.new(Setup { ..pane(), edges, seeds: [Seed { cell: cell(5, 0) }] })
+  var growth =
+    Growth.new(Setup { ..one_seed(pane), edges: sideways, seeds: [Seed { cell: cell(5, 0) }] })
   expect growth.plant(cell(0, 5)) == 1
   expect first_move(edit growth, cell(9, 5), roll) == :attached(1)
   expect growth.cluster().unrolled() == [cell(5, 0), cell(0, 5), cell(-1, 5)]
 }
 
 test "a front stays beyond a planted seed, which can leave it no room" (roll: u64) {
-  var growth = Growth.new(Setup {
-    bounds: Bounds { left: 0, top: 0, right: 9, bottom: 20 },
-    seeds: frost.line(cell(0, 20), cell(9, 20)).map(at => Seed { cell: at }),
-    sources: [Source { place: :front(:top, 3) }],
-  })
-
+  var growth = Growth.new(small_sill(3))
   expect growth.plant(cell(4, 10)) == 10
   var released = copy growth
   released.release(roll)
@@ -80,7 +66,7 @@ test "a front stays beyond a planted seed, which can leave it no room" (roll: u6
 }
 
 test "a ring stays beyond a planted seed, and keeps its center" {
-  var growth = Growth.new(Setup { ..pane(), bounds: Bounds.square(1000) })
+  var growth = Growth.new(one_seed(Bounds.square(1000)))
   expect growth.plant(cell(30, 40)) == 1
   for spot in 0..1024 { growth.release(u64(spot) << 22) }
   expect growth.walkers.size == 1024
@@ -89,15 +75,9 @@ test "a ring stays beyond a planted seed, and keeps its center" {
 
 // Grows the README's sill until the pane is full. The first `listed` seeds are in the setup.
 fn full_pane(listed: Size) -> Growth {
-  sill = frost.line(cell(0, 400), cell(799, 400))
-  var growth = Growth.new(Setup {
-    bounds: Bounds { left: 0, top: 0, right: 799, bottom: 400 },
-    edges: Edges { left: :wrapped, top: :wall, right: :wrapped },
-    seeds: sill[..listed].map(at => Seed { cell: at }),
-    sources: [Source { place: :front(:top, 5) }],
-  })
-
-  for at in sill[listed..] { _ = growth.plant(at) }
+  seeds = sill().seeds
+  var growth = Growth.new(Setup { ..sill(), seeds: seeds[..listed] })
+  for seed in seeds[listed..] { _ = growth.plant(seed.cell) }
   var rng = random.new(1)
   expect growth.grow(40_000, () => rng.next()) fails OutOfRoom {}
   growth
@@ -123,8 +103,7 @@ test "a seed that's refused changes nothing, and the next takes its id" {
 // Why a seed is refused among seams, a barrier at (3, 3) and particles at (0, 0), (1, 0) and (5,
 // 5).
 fn refusal(x: Int, y: Int, kind: Size) -> Text {
-  edges = Edges { left: :wrapped, right: :wrapped }
-  var growth = Growth.new(Setup { ..pane(), edges, barriers: [cell(3, 3)] })
+  var growth = Growth.new(Setup { ..one_seed(pane), edges: sideways, barriers: [cell(3, 3)] })
   expect first_move(edit growth, cell(1, 0), 0) == :attached(0)
   expect growth.plant(cell(5, 5)) == 2
   _ = growth.plant(cell(x, y), kind) catch reason { return "{reason}" }
@@ -143,7 +122,7 @@ test refusal {
 }
 
 test "a seed buries the walkers in its cell, on their next turns" (roll: u64) {
-  var growth = Growth.new(pane())
+  var growth = Growth.new(one_seed(pane))
   for at in [cell(5, 5), cell(5, 5), cell(5, 6)] { growth.release_at(at) }
   expect growth.plant(cell(5, 5)) == 1
   expect growth.tally() == Tally { released: 3, attached: 0, lost: 0, walking: 3 }

@@ -5,6 +5,7 @@ import frost {
   Bounds, Cell, Drift, Edges, Growth, Kind, Losses, OutOfRoom, Seed, Setup, Source, Tally,
 }
 import random
+import ./helpers { outlined }
 
 // Two kinds with uneven chances, which grow densely enough to have many nooks.
 fn scene(long_jumps: Bool) -> Setup {
@@ -67,12 +68,11 @@ test "the same numbers give each particle the same parent as they used to" {
 
 test "a growth with seams, a chamber, a crowd and a late seed ends as it used to" {
   set_time_limit(120s)
-  filled = List.filled_by(11 * 11, i => Cell { x: 20 + i % 11, y: 60 + i / 11 })
   var growth = Growth.new(Setup {
     bounds: Bounds { left: 0, top: 0, right: 99, bottom: 99 },
     edges: Edges { left: :wrapped, top: :wall, right: :wrapped, bottom: :wall },
     seeds: [Seed { cell: Cell { x: 50, y: 99 } }],
-    barriers: filled.filter(at => at.x is 20 | 30 or at.y is 60 | 70),
+    barriers: outlined(Bounds { left: 20, top: 60, right: 30, bottom: 70 }),
     sources: [Source { place: :front(:top, 3) }, Source { place: :front(:top, 3), kind: 1 }],
     kinds: [
       Kind { sticks_to: [1.0, 0.0], lifetime: 10_000 },

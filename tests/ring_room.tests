@@ -1,13 +1,10 @@
 // What `grow` does once its rings have left the bounds.
 
 import frost {
-  Bounds, Cell, Drift, Edges, Growth, Kind, Losses, OutOfRoom, Seed, Setup, Source, Stalled, Tally,
+  Bounds, Cell, Drift, Growth, Kind, Losses, OutOfRoom, Seed, Setup, Source, Stalled, Tally,
 }
 import random
-
-fn cell(x: Int, y: Int) -> Cell { Cell { x, y } }
-
-fn one_seed(bounds: Bounds) -> Setup { Setup { bounds, seeds: [Seed { cell: cell(0, 0) }] } }
+import ./helpers { both_ways, cell, one_seed }
 
 test "a ring that outgrows the bounds runs out of room, and says so again at once" {
   var growth = Growth.new(one_seed(Bounds.square(100))), rng = random.new(1)
@@ -62,7 +59,7 @@ test "a ring without room is still picked by its weight, while another source ha
 test "a cluster that crosses a seam pushes its ring out of the bounds" {
   var growth = Growth.new(Setup {
     bounds: Bounds { left: 0, top: 0, right: 399, bottom: 399 },
-    edges: Edges { left: :wrapped, top: :wrapped, right: :wrapped, bottom: :wrapped },
+    edges: both_ways,
     seeds: [Seed { cell: cell(20, 20) }],
   })
 

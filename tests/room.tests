@@ -1,14 +1,10 @@
 // What `grow` does once its fronts have left the bounds. ring_room.tests has more on rings.
 
-import frost {
-  Bounds, Cell, Drift, Edges, Growth, Kind, OutOfRoom, Seed, Setup, Side, Source, Stalled, Tally,
-}
+import frost { Bounds, Drift, Growth, Kind, OutOfRoom, Seed, Setup, Side, Source, Stalled, Tally }
 import random
+import ./helpers { cell, walls }
 
-const walls = Edges { left: :wall, top: :wall, right: :wall, bottom: :wall }
 const from_the_top = Source { place: :front(:top, 2) }
-
-fn cell(x: Int, y: Int) -> Cell { Cell { x, y } }
 
 fn tube() -> Setup {
   Setup {

@@ -7,14 +7,14 @@ type Coordinate = Int where -24 <= it <= 24
 type Quarters = Int where 0 <= it <= 4
 type Lean = Int where -5 <= it <= 5
 type Crowd = Int where 1 <= it <= 12
-type Walls = List<(Spot, Spot)> where it.size <= 3
+type Lines = List<(Spot, Spot)> where it.size <= 3
 
 data Spot { x: Coordinate, y: Coordinate }
 data Habits { sticking: (Quarters, Quarters), lean: (Lean, Lean) }
 
 data Scene {
   seeds: (Spot, Spot),
-  walls: Walls,
+  barriers: Lines,
   spout: Spot,
   habits: (Habits, Habits),
   sides: (Edge, Edge),
@@ -41,12 +41,12 @@ fn Scene.setup(self) -> Setup {
   (top, bottom) = paired(@ends)
   var seeds: List<Seed> = [Seed { cell: @seeds.0.cell() }]
   if @seeds.1 != @seeds.0 { seeds.push(Seed { cell: @seeds.1.cell(), kind: 1 }) }
-  walls = @walls.flat_map(((from, to)) => frost.line(from.cell(), to.cell()))
+  barriers = @barriers.flat_map(((from, to)) => frost.line(from.cell(), to.cell()))
   Setup {
     bounds: Bounds.square(24),
     edges: Edges { left, top, right, bottom },
     seeds,
-    barriers: walls.filter(cell => seeds.all(seed => seed.cell != cell)),
+    barriers: barriers.filter(cell => seeds.all(seed => seed.cell != cell)),
     sources: [Source { place: :ring(2) }, Source { place: :points([@spout.cell()]), kind: 1 }],
     kinds: [@habits.0.kind(), @habits.1.kind()],
   }

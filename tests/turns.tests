@@ -1,7 +1,8 @@
 // Checks that no walker is left waiting, whatever else is released or lost in the meantime.
 
-import frost { Bounds, Cell, Growth, Kind, Seed, Setup, Source }
+import frost { Bounds, Cell, Growth, Kind, Setup, Source }
 import random
+import ./helpers { one_seed }
 
 // A few cells of these bounds are solid or beside the seed, and a few releases are outside them.
 type Coordinate = Int where -4 <= it <= 4
@@ -11,8 +12,7 @@ type Call = release(Coordinate, Coordinate) | advance
 
 fn small_setup(lifetime: Lifetime) -> Setup {
   Setup {
-    bounds: Bounds.square(3),
-    seeds: [Seed { cell: Cell { x: 0, y: 0 } }],
+    ..one_seed(Bounds.square(3)),
     barriers: [Cell { x: 2, y: 2 }],
     kinds: [Kind { lifetime }],
   }

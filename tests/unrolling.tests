@@ -1,14 +1,11 @@
 // Trees that cross a seam are drawn and measured in one piece.
 
-import frost { Bounds, Cell, Edges, Growth, Seed, Setup }
+import frost { Bounds, Cell, Edges, Growth, Setup }
 import random
-
-const sideways = Edges { left: :wrapped, right: :wrapped }
-
-fn cell(x: Int, y: Int) -> Cell { Cell { x, y } }
+import ./helpers { both_ways, cell, pane, seeds_at, sideways }
 
 fn tank(bounds: Bounds, edges: Edges, seeds: [Cell]) -> Growth {
-  Growth.new(Setup { bounds, edges, seeds: seeds.map(at => Seed { cell: at }) })
+  Growth.new(Setup { bounds, edges, seeds: seeds_at(seeds) })
 }
 
 // Returns the parent that a walker in this cell gets on its first move.
@@ -19,14 +16,13 @@ fn attach(edit growth: Growth, at: Cell, roll: u64) -> Size {
 }
 
 test "a particle is unrolled to the side on which it touches its own parent" {
-  bounds = Bounds { left: 0, top: 0, right: 9, bottom: 9 }
-  var lone = tank(bounds, sideways, [cell(0, 5)])
+  var lone = tank(pane, sideways, [cell(0, 5)])
   expect attach(edit lone, cell(9, 5), 0) == 0
   expect lone.cluster().unrolled() == [cell(0, 5), cell(-1, 5)]
 
   var positions = Map<Size, Cell>()
   for high in 0..16 {
-    var growth = tank(bounds, sideways, [cell(0, 5), cell(8, 5)])
+    var growth = tank(pane, sideways, [cell(0, 5), cell(8, 5)])
     parent = attach(edit growth, cell(9, 5), u64(high) << 60)
     positions[parent] = growth.cluster().unrolled()[2]
   }
@@ -35,8 +31,7 @@ test "a particle is unrolled to the side on which it touches its own parent" {
 }
 
 test "a staircase unrolls over both seams of the smallest tank, and again on its second lap" {
-  edges = Edges { ..sideways, top: :wrapped, bottom: :wrapped }
-  var growth = tank(Bounds { left: 0, top: 0, right: 2, bottom: 8 }, edges, [cell(2, 1)])
+  var growth = tank(Bounds { left: 0, top: 0, right: 2, bottom: 8 }, both_ways, [cell(2, 1)])
   stairs = List.filled_by(11, i => cell(2 + (i + 1) / 2, 1 - i / 2))
   for step in stairs[1..] {
     _ = attach(edit growth, cell(step.x.floor_mod(3), step.y.floor_mod(9)), 0)
