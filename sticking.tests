@@ -1,7 +1,4 @@
-// Rolls with this low half, whose high halves are evenly spread.
-fn spread_rolls(count: Size, low: u32) -> List<u64> {
-  List.filled_by(count, i => (u64(((2 * i + 1) << 31) / count) << 32) + u64(low))
-}
+import ./tests/helpers { spread_rolls }
 
 test "every order of the four sides gets the same share of the rolls" (low: u32) {
   var counts = Map<[Side; 4], Int>()

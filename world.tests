@@ -1,5 +1,5 @@
 import ./setup { Drift, Seed }
-import ./tests/helpers { cell }
+import ./tests/helpers { cell, spread_rolls }
 
 // Seeds of kinds 0 and 1 stand on either side of (0, 0), and there's a barrier at (3, 3).
 fn small_world() -> World {
@@ -38,11 +38,8 @@ test "a walker sticks only to the kinds that it's meant to, and not at a corner"
   expect move_right(cell(0, 1), [1.0, 1.0], roll) == :stepped(cell(1, 1))
 }
 
-// One of 24 evenly spread high halves of a roll, each of which asks the sides in another order.
-fn ordering(number: Int) -> u64 { u64(((2 * number + 1) << 32) / 48) << 32 }
-
 test "chances of 0 and 1 are exact, whichever side is asked first" {
-  roll = ordering(each(0..24)) + u64(each(0, 0xffff_fffc) + each(0..4))
+  roll = each(spread_rolls(24)) + u64(each(0, 0xffff_fffc) + each(0..4))
   expect move_right(cell(0, 0), [0.0, 0.0], roll) == :bumped
   expect move_right(cell(0, 0), [0.0, 1.0], roll) == :attached(1)
   expect move_right(cell(0, 0), [1.0, 0.0], roll) == :attached(0)
@@ -54,8 +51,8 @@ test "each neighbor has its own chance, and neither always goes first" {
   kind = Kind { sticks_to: [0.5, 0.25] }
   var caught = [0, 0]
   for luck in 0..16 {
-    for order in 0..24 {
-      roll = ordering(order) + u64(luck << 28)
+    for order in spread_rolls(24) {
+      roll = order + u64(luck << 28)
       if world.find_parent(cell(0, 0), kind, roll) is some(id) { caught[id] += 1 }
     }
   }
@@ -72,8 +69,8 @@ fn catches(sticks_to: List<F64>) -> List<Int> {
   world = World.new(Setup { bounds: Bounds.square(5), seeds })
   var caught = List.filled(4, 0)
   for luck in 0..256 {
-    for order in 0..24 {
-      roll = ordering(order) + u64(luck << 24)
+    for order in spread_rolls(24) {
+      roll = order + u64(luck << 24)
       if world.find_parent(cell(0, 0), Kind { sticks_to }, roll) is some(id) { caught[id] += 1 }
     }
   }

@@ -2,6 +2,7 @@
 
 import frost { Bounds, Cell, Edge, Edges, Growth, Kind, Particle, Seed, Setup, Side, Source }
 import random
+import ./helpers { spread }
 
 type Across = Int where 1 <= it <= 7
 
@@ -79,16 +80,13 @@ fn expected_starts(setup: Setup, particles: [Particle]) -> List<Bool> {
   })
 }
 
-// The middle one of the 32-bit rolls that pick this choice.
-fn roll_for(choice: Int, choices: Int) -> u64 { u64(((2 * choice + 1) << 31) / choices) }
-
 // The same, as it really happens. The growth is left as it was.
 fn actual_starts(growth: Growth, point_count: Size) -> List<Bool> {
   var released = copy growth
   List.filled_by(point_count * kind_count, i => {
     (blocked, walking) = (released.losses.blocked, released.walkers.size)
-    source = roll_for(i % kind_count, kind_count)
-    released.release((source << 32) | roll_for(i / kind_count, point_count))
+    source = spread(i % kind_count, kind_count)
+    released.release((source << 32) | spread(i / kind_count, point_count))
     expect released.losses.blocked + released.walkers.size == blocked + walking + 1
     released.walkers.size > walking
   })

@@ -2,13 +2,7 @@
 
 import frost { Bounds, Edges, Growth, Kind, Losses, Seed, Setup, Source, Tally }
 import random
-import ./helpers { cell, filled, one_seed, outlined, pane, sill, walls }
-
-fn grown(setup: Setup, count: Size, crowd: Size) -> Growth {
-  var growth = Growth.new(setup), rng = random.new(1)
-  growth.grow(count, () => rng.next(), crowd)
-  growth
-}
+import ./helpers { cell, filled, grown, one_seed, outlined, pane, sill, walls }
 
 test "an outlined obstacle grows just what a filled one does" {
   set_time_limit(120s)
@@ -29,7 +23,7 @@ test "a ring's releases are blocked inside an outline, just as on a filled obsta
   set_time_limit(120s)
   obstacle = Bounds { left: 50, top: -50, right: 150, bottom: 50 }
   barriers = each(outlined(obstacle), filled(obstacle))
-  growth = grown(Setup { ..one_seed(Bounds.square(2000)), barriers }, 10_000, 1)
+  growth = grown(Setup { ..one_seed(Bounds.square(2000)), barriers }, 10_000)
   expect growth.tally().released == 12_565 and growth.time == 3_966_650
   expect growth.losses == Losses { escaped: 1692, blocked: 873 }
 }
@@ -46,7 +40,7 @@ fn waiting_kind() -> Setup {
 }
 
 test "a kind's releases are blocked until its seed is planted" {
-  var growth = grown(waiting_kind(), 3000, 1)
+  var growth = grown(waiting_kind(), 3000)
   expect growth.tally() == Tally { released: 6080, attached: 3000, lost: 3080, walking: 0 }
   expect growth.losses == Losses { blocked: 3080 }
 
@@ -56,7 +50,7 @@ test "a kind's releases are blocked until its seed is planted" {
 }
 
 test "a kind that's waiting for its seed takes no place in a crowd" {
-  growth = grown(waiting_kind(), 3000, 20)
+  growth = grown(waiting_kind(), 3000, crowd: 20)
   expect growth.walkers.all(walker => walker.kind == 0) and growth.losses.expired == 0
 }
 

@@ -2,7 +2,7 @@
 
 import frost { Bounds, Cell, Drift, Edge, Edges, Growth, Kind, Outcome, Seed, Setup }
 import random
-import ./helpers { cell }
+import ./helpers { cell, grown, lone_walks }
 
 // The outcome of one move from each of 512 evenly spread rolls.
 fn first_moves(setup: Setup, start: Cell) -> List<Outcome> {
@@ -49,15 +49,7 @@ test "a jump folds into a narrow tank, and can end in any of its columns" {
 // Whether a lone walker attaches with this chance, to within four standard deviations.
 fn attaches_with(chance: F64, setup: Setup, start: Cell) -> Bool {
   walkers = if setup.long_jumps { 10_000 } else { 2500 }
-  fresh = Growth.new(setup)
-  var rng = random.new(1), attached = 0
-  for _ in 0..walkers {
-    var growth = copy fresh
-    growth.release_at(start)
-    while growth.advance(rng.next()) is not none {}
-    attached += growth.tally().attached
-  }
-
+  attached = lone_walks(Growth.new(setup), start, walkers).count(end => end.parent is not none)
   (F64(attached) / F64(walkers)).is_near(
     chance,
     4.0 * (chance * (1.0 - chance) / F64(walkers)).sqrt(),
@@ -93,18 +85,16 @@ fn slid(at: Cell, dx: Int, dy: Int) -> Cell {
 
 // The lifetime is short, so that even a jump of another length would show in what grows.
 fn slid_growth(dx: Int, dy: Int, ends: Edge, seed: Int) -> Growth {
-  var growth = Growth.new(Setup {
+  setup = Setup {
     bounds: Bounds { left: 0, top: 0, right: 60, bottom: 49 },
     edges: Edges { left: :wrapped, top: ends, right: :wrapped, bottom: ends },
     seeds: [cell(30, 25), cell(3, 40)].map(at => Seed { cell: slid(at, dx, dy) }),
     barriers: frost.line(cell(40, 5), cell(58, 12)).map(at => slid(at, dx, dy)),
     sources: [frost.Source { place: :points([slid(cell(25, 8), dx, dy)]) }],
     kinds: [Kind { sticks_to: [0.7], drift: Drift { x: 0.02 }, lifetime: 40 }],
-  })
+  }
 
-  var rng = random.new(seed)
-  growth.grow(30, () => rng.next())
-  growth
+  grown(setup, 30, random_seed: seed)
 }
 
 test "sliding everything along a wrapped direction slides what grows, and changes nothing else" (

@@ -3,8 +3,9 @@
 import frost {
   Bounds, Cell, Drift, Edges, Growth, Kind, Outcome, Particle, Seed, Setup, Side, Source,
 }
-import random
-import ./helpers { both_ways, cell, pane, seeds_at, sideways, walls }
+import ./helpers {
+  both_ways, cell, first_move, grown, pane, seeds_at, sideways, spread_rolls, walls,
+}
 
 // Every walker goes straight toward one side, for five moves.
 fn windy(edges: Edges, side: Side = :right) -> Setup {
@@ -65,13 +66,8 @@ test "by single steps, walls grow just what barriers around the bounds would" (s
 
   barriers = [0, 1, 2, 3].flat_map(i => frost.line(corners[i], corners[(i + 1) % 4]))
   fenced = Setup { ..walled, bounds: Bounds.square(6), edges: Edges {}, barriers }
-  expect grown(walled, seed) == grown(fenced, seed)
-}
-
-fn grown(setup: Setup, seed: Int) -> List<Particle> {
-  var growth = Growth.new(setup), rng = random.new(seed)
-  growth.grow(6, () => rng.next())
-  growth.cluster().particles
+  expect grown(walled, 6, random_seed: seed).cluster().particles
+    == grown(fenced, 6, random_seed: seed).cluster().particles
 }
 
 test "a walker steps across a seam, and carries on" {
@@ -102,8 +98,7 @@ test "a release outside the bounds is blocked, even beyond a seam" {
 // The growth after a walker has made one move from (9, 5).
 fn after_one_move(edges: Edges, seeds: [Cell], roll: u64) -> Growth {
   var growth = Growth.new(Setup { bounds: pane, edges, seeds: seeds_at(seeds) })
-  growth.release_at(cell(9, 5))
-  _ = growth.advance(roll)
+  _ = first_move(edit growth, cell(9, 5), roll)
   growth
 }
 
@@ -115,8 +110,8 @@ test "a seed catches a walker across a seam" (roll: u64) {
 // Of 24 evenly spread rolls, how many give the walker to the seed at (0, 5) and to that at (8, 5).
 fn children(edges: Edges) -> List<Int> {
   var counts = List.filled(2, 0)
-  for high in 0..24 {
-    growth = after_one_move(edges, [cell(0, 5), cell(8, 5)], u64(((2 * high + 1) << 32) / 48) << 32)
+  for roll in spread_rolls(24) {
+    growth = after_one_move(edges, [cell(0, 5), cell(8, 5)], roll)
     if growth.cluster().particles[2].parent is some(parent) { counts[parent] += 1 }
   }
 

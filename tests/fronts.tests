@@ -2,12 +2,12 @@
 
 import frost { Bounds, Cell, Growth, Kind, Losses, Seed, Setup, Side, Source, Stalled }
 import random
-import ./helpers { cell, seeds_at, small_sill }
+import ./helpers { cell, seeds_at, small_sill, spread }
 
 // Where the walkers start, for this many evenly spread rolls. The growth is left as it was.
 fn releases(growth: Growth, rolls: Size) -> List<Cell> {
   var released = copy growth
-  for i in 0..rolls { released.release(u64(((2 * i + 1) << 31) / rolls)) }
+  for i in 0..rolls { released.release(spread(i, rolls)) }
   released.walkers.map(walker => walker.cell)
 }
 

@@ -2,19 +2,13 @@
 
 import frost { Bounds, Cell, Drift, Growth, Kind, Seed, Setup, Source, Stalled }
 import random
-import ./helpers { one_seed }
-
-fn grown(setup: Setup, count: Size, seed: Int, crowd: Size = 1) -> Growth {
-  var growth = Growth.new(setup), rng = random.new(seed)
-  growth.grow(count, () => rng.next(), crowd)
-  growth
-}
+import ./helpers { grown, one_seed }
 
 fn length(cell: Cell) -> F64 { F64(cell.x).hypot(F64(cell.y)) }
 
 test "grow attaches as many as it's asked to, and leaves the rest of the crowd walking" {
   crowd: Size = each(1, 8)
-  growth = grown(one_seed(Bounds.square(30)), 40, 1, crowd)
+  growth = grown(one_seed(Bounds.square(30)), 40, crowd)
   tally = growth.tally()
   expect tally.attached == 40 and tally.walking == crowd - 1
   expect tally.released == 40 + tally.lost + crowd - 1
@@ -25,9 +19,9 @@ test "the same numbers grow the same cluster, in one call or in several" {
   var growth = Growth.new(one_seed(Bounds.square(30))), rng = random.new(1)
   for count in [0, 1, 25, 14] { growth.grow(count, () => rng.next(), crowd: 3) }
   expect growth.cluster().particles
-    == grown(one_seed(Bounds.square(30)), 40, 1, 3).cluster().particles
+    == grown(one_seed(Bounds.square(30)), 40, crowd: 3).cluster().particles
   expect growth.cluster().particles
-    != grown(one_seed(Bounds.square(30)), 40, 2, 3).cluster().particles
+    != grown(one_seed(Bounds.square(30)), 40, crowd: 3, random_seed: 2).cluster().particles
 }
 
 test "grow does what release and advance would, with the same numbers" {
@@ -41,13 +35,13 @@ test "grow does what release and advance would, with the same numbers" {
     }
   }
 
-  growth = grown(one_seed(Bounds.square(30)), 100, 1, crowd)
+  growth = grown(one_seed(Bounds.square(30)), 100, crowd)
   expect growth.cluster().particles == by_hand.cluster().particles
   expect growth.walkers == by_hand.walkers and growth.losses == by_hand.losses
 }
 
 test "a ring stays its gap beyond the farthest particle, as the cluster grows" {
-  growth = grown(one_seed(Bounds.square(100)), each(0, 10, 200), 1)
+  growth = grown(one_seed(Bounds.square(100)), each(0, 10, 200))
   reach = growth.cluster().particles.map(particle => length(particle.cell)).max() else 0.0
   var released = copy growth
   for sixteenth in 0..16 { released.release(u64(sixteenth) << 28) }
@@ -91,7 +85,7 @@ test "stalls change nothing that grows, however often releases are blocked" {
   }
 
   expect growth.losses.blocked > 20
-  expect growth.cluster().particles == grown(setup, 12, 1, 4).cluster().particles
+  expect growth.cluster().particles == grown(setup, 12, crowd: 4).cluster().particles
 }
 
 test "the patience starts again with each particle" {
@@ -132,7 +126,7 @@ test "kinds that only stick to their own grow separate trees" {
     kinds: [Kind { sticks_to: [1.0, 0.0] }, Kind { sticks_to: [0.0, 0.5] }],
   }
 
-  growth = grown(setup, 80, 1, 4)
+  growth = grown(setup, 80, crowd: 4)
   particles = growth.cluster().particles
   expect particles.all(p => p.parent is none or particles[p.parent else 0].kind == p.kind)
   expect particles.count(p => p.kind == 0) > 10 and particles.count(p => p.kind == 1) > 10
@@ -182,7 +176,9 @@ test "classic frost has a dimension near 1.71" {
   set_time_limit(120s)
   var total = 0.0
   for seed in 0..12 {
-    total += grown(one_seed(Bounds.square(1000)), 2000, seed).cluster().fractal_dimension()
+    total += grown(one_seed(Bounds.square(1000)), 2000, random_seed: seed)
+        .cluster()
+        .fractal_dimension()
       else panic("too small")
   }
 
@@ -193,19 +189,19 @@ test "frost that grows out of a narrow channel gets no dimension" {
   set_time_limit(120s)
   banks = [-1, 1].flat_map(x => frost.line(Cell { x, y: -30 }, Cell { x, y: 1 }))
   setup = Setup { ..one_seed(Bounds.square(2000)), barriers: banks + [Cell { x: 0, y: 1 }] }
-  expect grown(setup, 3000, 1).cluster().fractal_dimension() is none
+  expect grown(setup, 3000).cluster().fractal_dimension() is none
 }
 
 test "the patch that a dense crowd grows has a dimension of 2" {
   set_time_limit(120s)
-  expect grown(one_seed(Bounds.square(2000)), 3000, 1, crowd: 3000).cluster().fractal_dimension()
+  expect grown(one_seed(Bounds.square(2000)), 3000, crowd: 3000).cluster().fractal_dimension()
     == 2.0
 }
 
 test "the patch that a low sticking chance grows has a dimension of 2" {
   set_time_limit(120s)
   setup = Setup { ..one_seed(Bounds.square(2000)), kinds: [Kind { sticks_to: [0.01] }] }
-  expect grown(setup, 3000, 1).cluster().fractal_dimension() == 2.0
+  expect grown(setup, 3000).cluster().fractal_dimension() == 2.0
 }
 
 test "a straight needle has a dimension of 1" {
@@ -215,11 +211,11 @@ test "a straight needle has a dimension of 1" {
     kinds: [Kind { drift: Drift { y: 1.0 } }],
   }
 
-  expect grown(setup, 300, 1).cluster().fractal_dimension() == 1.0
+  expect grown(setup, 300).cluster().fractal_dimension() == 1.0
 }
 
 test "classic frost from random seed 1 keeps its dimension, its tally and its time" {
-  growth = grown(one_seed(Bounds.square(2000)), 3000, 1)
+  growth = grown(one_seed(Bounds.square(2000)), 3000)
   expect growth.cluster().fractal_dimension()?.to_fixed(6) == "1.731388"
   expect growth.tally().released == 3298 and growth.losses == frost.Losses { escaped: 298 }
   expect growth.time == 240_259

@@ -1,6 +1,7 @@
 // The scenes and steps that several files of tests share.
 
-import frost { Bounds, Cell, Edges, Seed, Setup, Source }
+import frost { Bounds, Cell, Edges, Growth, Outcome, Seed, Setup, Source }
+import random
 import ../demo/scenes { Scene }
 
 pub const origin = Cell { x: 0, y: 0 }
@@ -37,4 +38,41 @@ pub fn small_sill(gap: u32) -> Setup {
     seeds: seeds_at(frost.line(cell(0, 20), cell(9, 20))),
     sources: [Source { place: :front(:top, gap) }],
   }
+}
+
+pub fn grown(setup: Setup, count: Size, crowd: Size = 1, random_seed: Int = 1) -> Growth {
+  var growth = Growth.new(setup), rng = random.new(random_seed)
+  growth.grow(count, () => rng.next(), crowd)
+  growth
+}
+
+// Releases a walker into a growth that has none, and returns what happens on its first move.
+pub fn first_move(edit growth: Growth, at: Cell, roll: u64, kind: Size = 0) -> Outcome {
+  growth.release_at(at, kind)
+  growth.advance(roll)?.outcome else panic("a walker was released")
+}
+
+// The cell of a walker's last move, and the particle that it stuck to unless it was lost.
+pub data End { cell: Cell, parent: Size? }
+
+// Walks each of `count` walkers alone, in its own copy of a growth that has none.
+pub fn lone_walks(fresh: Growth, start: Cell, count: Size) -> List<End> {
+  var rng = random.new(1)
+  List.filled_by(count, _ => {
+    var growth = copy fresh, last = start
+    growth.release_at(start)
+    while growth.advance(rng.next()) is some(move) { last = move.from }
+    parent = growth.cluster().particles.get(fresh.cluster().particles.size)?.parent
+    End { cell: last, parent }
+  })
+}
+
+// Half of a roll: the middle of the share with this number, when all 2^32 values are cut into
+// `count` even shares. So it picks that one of `count` even choices.
+pub fn spread(number: Int, count: Size) -> u64 { u64(((2 * number + 1) << 31) / count) }
+
+// Rolls with this low half, whose high halves are evenly spread. With 24 of them, each asks a
+// walker's four sides in another order.
+pub fn spread_rolls(count: Size, low: u32 = 0) -> List<u64> {
+  List.filled_by(count, number => (spread(number, count) << 32) + u64(low))
 }

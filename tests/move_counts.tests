@@ -3,7 +3,7 @@
 
 import frost { Bounds, Cell, Drift, Growth, Kind, Setup }
 import random
-import ./helpers { cell, one_seed, seeds_at }
+import ./helpers { cell, lone_walks, one_seed, seeds_at }
 
 // Of 20,000 separate walkers from (30, 0), how many attach to a seed at (0, 0) within 200 moves.
 fn attached_in_short_life(long_jumps: Bool) -> Int {
@@ -13,15 +13,7 @@ fn attached_in_short_life(long_jumps: Bool) -> Int {
     long_jumps,
   })
 
-  var rng = random.new(1), attached = 0
-  for _ in 0..20_000 {
-    var growth = copy fresh
-    growth.release_at(Cell { x: 30, y: 0 })
-    while growth.advance(rng.next()) is not none {}
-    attached += growth.tally().attached
-  }
-
-  attached
+  lone_walks(fresh, cell(30, 0), 20_000).count(end => end.parent is not none)
 }
 
 test "long jumps take a walker farther in its lifetime, so more attach" {

@@ -2,16 +2,12 @@
 // numbers. The model pours one walker's worth of chance over the grid, a step at a time.
 
 import frost { Bounds, Cell, Drift, Edge, Edges, Growth, Kind, Particle, Seed, Setup, Source }
-import random
-import ./helpers { both_ways, walls }
+import ./helpers { End, both_ways, grown, lone_walks, walls }
 
 const size = 40
 const start = Cell { x: 11, y: 13 }
 const sticks_to: List<F64> = [0.3, 1.0]
 const walkers = 20_000
-
-// The cell of a walker's last move, and the particle that it stuck to unless it escaped.
-data End { cell: Cell, parent: Size? }
 
 // Two rows of seeds, one of each kind, with a slanted barrier that partly shelters them.
 fn scene(drift: Drift, long_jumps: Bool) -> Setup {
@@ -44,13 +40,6 @@ fn slid(cell: Cell) -> Cell { Cell { x: cell.x + 9, y: cell.y + 10 } }
 // The row or column that's reached, where 0 and size + 1 stand for what's beyond an unwrapped edge.
 fn around(at: Int, edge: Edge) -> Int {
   if edge == :wrapped { (at + size - 1) % size + 1 } else { at }
-}
-
-// The scene after 60 particles of both kinds have attached, with nothing left walking.
-fn grown(setup: Setup) -> Growth {
-  var growth = Growth.new(setup), rng = random.new(2)
-  growth.grow(60, () => rng.next())
-  growth
 }
 
 // The chance of each end, for a walker that sets out toward these particles.
@@ -128,17 +117,10 @@ fn square<T: Copy>(value: T) -> List<List<T>> {
   List.filled(size + 2, List.filled(size + 2, value))
 }
 
-// Walks each walker in its own copy of the growth, and counts their ends.
+// How many separate walkers come to each end.
 fn observed_ends(fresh: Growth) -> Map<End, Int> {
-  var ends = Map<End, Int>(), rng = random.new(1)
-  for _ in 0..walkers {
-    var growth = copy fresh, last = start
-    growth.release_at(start)
-    while growth.advance(rng.next()) is some(move) { last = move.from }
-    parent = growth.cluster().particles.get(fresh.cluster().particles.size)?.parent
-    ends.increment(End { cell: last, parent })
-  }
-
+  var ends = Map<End, Int>()
+  for end in lone_walks(fresh, start, walkers) { ends.increment(end) }
   ends
 }
 
@@ -183,7 +165,7 @@ test "they do so around a cluster that has grown, too" {
   set_time_limit(120s)
   drift = each(Drift {}, Drift { x: 0.06, y: 0.03 }, Drift { x: 0.3, y: 0.35 })
   setup = scene(drift, long_jumps: each(true, false))
-  expect_same_as_model(setup, grown(setup))
+  expect_same_as_model(setup, grown(setup, 60, random_seed: 2))
 }
 
 test "they do so among walls and seams, with a drift along them or across them" {
@@ -197,13 +179,13 @@ test "they do so among walls and seams, with a drift along them or across them" 
 
   drift = each(Drift {}, Drift { x: -0.03 }, Drift { y: 0.06 })
   setup = enclosed(edges, drift, long_jumps: true)
-  expect_same_as_model(setup, grown(setup))
+  expect_same_as_model(setup, grown(setup, 60, random_seed: 2))
 }
 
 test "that comparison notices if a walker gets the earliest of its neighbors for a parent" {
   set_time_limit(120s)
   setup = scene(Drift { x: 0.06, y: 0.03 }, true)
-  growth = grown(setup)
+  growth = grown(setup, 60, random_seed: 2)
   particles = growth.cluster().particles
   var observed = Map<End, Int>()
   for end, count in observed_ends(growth) {

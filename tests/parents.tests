@@ -1,6 +1,7 @@
 // Counts which of its neighbors a walker gets for a parent, over evenly spread rolls.
 
 import frost { Bounds, Cell, Growth, Kind, Seed, Setup }
+import ./helpers { spread_rolls }
 
 type Quarters = Int where 0 <= it <= 4
 
@@ -18,10 +19,10 @@ fn children(seeds: [Seed], sticks_to: List<F64>) -> List<Int> {
   var fresh = Growth.new(Setup { bounds: Bounds.square(2), seeds, kinds })
   fresh.release_at(Cell { x: 0, y: 0 })
   var counts = List.filled(seeds.size, 0)
-  for high in 0..24 {
+  for order in spread_rolls(24) {
     for low in 0..256 {
       var growth = copy fresh
-      roll = (u64(((2 * high + 1) << 32) / 48) << 32) + u64(low << 24)
+      roll = order + u64(low << 24)
       if growth.advance(roll)?.outcome is some(:attached(parent)) { counts[parent] += 1 }
     }
   }

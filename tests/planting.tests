@@ -1,16 +1,8 @@
 // Seeds that are planted while the cluster grows.
 
-import frost {
-  Bounds, Cell, Growth, Kind, Losses, OutOfRoom, Outcome, Particle, Seed, Setup, Tally,
-}
+import frost { Bounds, Cell, Growth, Kind, Losses, OutOfRoom, Particle, Seed, Setup, Tally }
 import random
-import ./helpers { cell, one_seed, pane, sideways, sill, small_sill }
-
-// What happens to a lone walker on its first move.
-fn first_move(edit growth: Growth, at: Cell, roll: u64, kind: Size = 0) -> Outcome {
-  growth.release_at(at, kind)
-  growth.advance(roll)?.outcome else panic("a walker was released")
-}
+import ./helpers { cell, first_move, one_seed, pane, sideways, sill, small_sill }
 
 // The setup's seed and a planted one, each with a child.
 fn two_trees(roll: u64) -> Growth {

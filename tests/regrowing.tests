@@ -5,7 +5,7 @@ import frost {
   Bounds, Cell, Drift, Edges, Growth, Kind, Losses, OutOfRoom, Seed, Setup, Source, Tally,
 }
 import random
-import ./helpers { outlined }
+import ./helpers { grown, outlined }
 
 // Two kinds with uneven chances, which grow densely enough to have many nooks.
 fn scene(long_jumps: Bool) -> Setup {
@@ -22,18 +22,23 @@ fn scene(long_jumps: Bool) -> Setup {
   }
 }
 
+fn regrown(long_jumps: Bool, crowd: Size) -> Growth { grown(scene(long_jumps), 600, crowd) }
+
+fn hash(numbers: [Int]) -> u64 {
+  var total: u64 = 0
+  for number in numbers { total = total *% 1_000_003 +% u64.wrap(number) }
+  total
+}
+
 // The time, the losses, and a hash of each particle's cell, kind and arrival time.
 fn record(long_jumps: Bool, crowd: Size) -> (Int, Losses, u64) {
-  var growth = Growth.new(scene(long_jumps)), rng = random.new(1)
-  growth.grow(600, () => rng.next(), crowd)
-  var hash: u64 = 0
-  for particle in growth.cluster().particles {
-    for part in [particle.cell.x, particle.cell.y, particle.kind, particle.arrived] {
-      hash = hash *% 1_000_003 +% u64.wrap(part)
-    }
-  }
+  growth = regrown(long_jumps, crowd)
+  parts = growth.cluster().particles.flat_map(p => [p.cell.x, p.cell.y, Int(p.kind), p.arrived])
+  (growth.time, growth.losses, hash(parts))
+}
 
-  (growth.time, growth.losses, hash)
+fn parents(growth: Growth) -> List<Int> {
+  growth.cluster().particles.filter_map(particle => particle.parent).map(id => Int(id))
 }
 
 test "the same numbers put the same kinds in the same cells at the same times as they used to" {
@@ -49,21 +54,10 @@ test "the same numbers put the same kinds in the same cells at the same times as
     )
 }
 
-fn hash_of_parents(long_jumps: Bool, crowd: Size) -> u64 {
-  var growth = Growth.new(scene(long_jumps)), rng = random.new(1)
-  growth.grow(600, () => rng.next(), crowd)
-  var hash: u64 = 0
-  for particle in growth.cluster().particles {
-    if particle.parent is some(parent) { hash = hash *% 1_000_003 +% u64(parent) }
-  }
-
-  hash
-}
-
 test "the same numbers give each particle the same parent as they used to" {
   set_time_limit(120s)
-  expect hash_of_parents(true, 1) == 12460782482991783084
-  expect hash_of_parents(true, 50) == 1419368831183496731
+  expect hash(parents(regrown(true, 1))) == 12460782482991783084
+  expect hash(parents(regrown(true, 50))) == 1419368831183496731
 }
 
 test "a growth with seams, a chamber, a crowd and a late seed ends as it used to" {

@@ -2,7 +2,7 @@
 
 import frost { Bounds, Cell, Edges, Growth, Setup }
 import random
-import ./helpers { both_ways, cell, pane, seeds_at, sideways }
+import ./helpers { both_ways, cell, first_move, pane, seeds_at, sideways }
 
 fn tank(bounds: Bounds, edges: Edges, seeds: [Cell]) -> Growth {
   Growth.new(Setup { bounds, edges, seeds: seeds_at(seeds) })
@@ -10,8 +10,7 @@ fn tank(bounds: Bounds, edges: Edges, seeds: [Cell]) -> Growth {
 
 // Returns the parent that a walker in this cell gets on its first move.
 fn attach(edit growth: Growth, at: Cell, roll: u64) -> Size {
-  growth.release_at(at)
-  some(:attached(parent)) = growth.advance(roll)?.outcome else panic("the walker didn't attach")
+  :attached(parent) = first_move(edit growth, at, roll) else panic("the walker didn't attach")
   parent
 }
 
