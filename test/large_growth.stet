@@ -7,9 +7,9 @@ import random
 const count = 50_000
 
 fn main() {
-  wall = frost.line(Cell { x: -100, y: 300 }, Cell { x: 100, y: 340 })
+  barriers = frost.line(Cell { x: -100, y: 300 }, Cell { x: 100, y: 340 })
   origin = Cell { x: 0, y: 0 }
-  setup = Setup { bounds: Bounds.square(1 << 30), seeds: [Seed { cell: origin }], barriers: wall }
+  setup = Setup { bounds: Bounds.square(1 << 30), seeds: [Seed { cell: origin }], barriers }
   var growth = Growth.new(setup), rng = random.new(1)
   growth.grow(count, () => rng.next(), crowd: 20)
 
