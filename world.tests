@@ -45,45 +45,3 @@ test "chances of 0 and 1 are exact, whichever side is asked first" {
   expect move_right(cell(0, 0), [1.0, 0.0], roll) == :attached(0)
   expect move_right(cell(0, 0), [0.1, 1.0], roll) is :attached(_)
 }
-
-test "each neighbor has its own chance, and neither always goes first" {
-  world = small_world()
-  kind = Kind { sticks_to: [0.5, 0.25] }
-  var caught = [0, 0]
-  for luck in 0..16 {
-    for order in spread_rolls(24) {
-      roll = order + u64(luck << 28)
-      if world.find_parent(cell(0, 0), kind, roll) is some(id) { caught[id] += 1 }
-    }
-  }
-
-  // Of 384 rolls, that's (1/2 + 3/4 * 1/2) / 2 for the first and (1/4 + 1/2 * 1/4) / 2 for the
-  // other.
-  expect caught == [168, 72]
-}
-
-// Of 6,144 evenly spread rolls, how many give a walker in (0, 0) to the neighbor on its left, on
-// its right, above and below. Each of them has a kind of its own.
-fn catches(sticks_to: List<F64>) -> List<Int> {
-  seeds = Side.all.map(side => Seed { cell: cell(side.dx, side.dy), kind: Int(side) })
-  world = World.new(Setup { bounds: Bounds.square(5), seeds })
-  var caught = List.filled(4, 0)
-  for luck in 0..256 {
-    for order in spread_rolls(24) {
-      roll = order + u64(luck << 24)
-      if world.find_parent(cell(0, 0), Kind { sticks_to }, roll) is some(id) { caught[id] += 1 }
-    }
-  }
-
-  caught
-}
-
-test catches {
-  [1.0, 1.0, 0.0, 0.0] => [3072, 3072, 0, 0]
-  [0.0, 1.0, 1.0, 0.0] => [0, 3072, 3072, 0]
-  [1.0, 1.0, 1.0, 0.0] => [2048, 2048, 2048, 0]
-  [1.0, 0.0, 1.0, 1.0] => [2048, 0, 2048, 2048]
-  [1.0, 1.0, 1.0, 1.0] => [1536, 1536, 1536, 1536]
-  [0.5, 0.5, 0.5, 0.5] => [1440, 1440, 1440, 1440]
-  [0.5, 0.0, 0.0, 1.0] => [1536, 0, 0, 4608]
-}

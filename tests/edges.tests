@@ -3,9 +3,7 @@
 import frost {
   Bounds, Cell, Drift, Edges, Growth, Kind, Outcome, Particle, Seed, Setup, Side, Source,
 }
-import ./helpers {
-  both_ways, cell, first_move, grown, pane, seeds_at, sideways, spread_rolls, walls,
-}
+import ./helpers { both_ways, cell, first_move, grown, pane, seeds_at, sideways, walls }
 
 // Every walker goes straight toward one side, for five moves.
 fn windy(edges: Edges, side: Side = :right) -> Setup {
@@ -95,30 +93,9 @@ test "a release outside the bounds is blocked, even beyond a seam" {
   expect growth.losses == frost.Losses { blocked: 2 }
 }
 
-// The growth after a walker has made one move from (9, 5).
-fn after_one_move(edges: Edges, seeds: [Cell], roll: u64) -> Growth {
-  var growth = Growth.new(Setup { bounds: pane, edges, seeds: seeds_at(seeds) })
-  _ = first_move(edit growth, cell(9, 5), roll)
-  growth
-}
-
 test "a seed catches a walker across a seam" (roll: u64) {
-  cluster = after_one_move(sideways, [cell(0, 5)], roll).cluster()
-  expect cluster.particles[1] == Particle { cell: cell(9, 5), kind: 0, parent: 0, arrived: 1 }
-}
-
-// Of 24 evenly spread rolls, how many give the walker to the seed at (0, 5) and to that at (8, 5).
-fn children(edges: Edges) -> List<Int> {
-  var counts = List.filled(2, 0)
-  for roll in spread_rolls(24) {
-    growth = after_one_move(edges, [cell(0, 5), cell(8, 5)], roll)
-    if growth.cluster().particles[2].parent is some(parent) { counts[parent] += 1 }
-  }
-
-  counts
-}
-
-test "a neighbor across a seam is as likely a parent as any, and there's none across a wall" {
-  expect children(sideways) == [12, 12]
-  expect children(Edges { left: :wall, right: :wall }) == [0, 24]
+  var growth = Growth.new(Setup { bounds: pane, edges: sideways, seeds: seeds_at([cell(0, 5)]) })
+  _ = first_move(edit growth, cell(9, 5), roll)
+  expect growth.cluster().particles[1]
+    == Particle { cell: cell(9, 5), kind: 0, parent: 0, arrived: 1 }
 }

@@ -1,6 +1,6 @@
 // The scenes and steps that several files of tests share.
 
-import frost { Bounds, Cell, Edges, Growth, Outcome, Seed, Setup, Source }
+import frost { Bounds, Cell, Edges, Growth, Kind, Outcome, Seed, Setup, Side, Source }
 import random
 import ../demo/scenes { Scene }
 
@@ -75,4 +75,14 @@ pub fn spread(number: Int, count: Size) -> u64 { u64(((2 * number + 1) << 31) / 
 // walker's four sides in another order.
 pub fn spread_rolls(count: Size, low: u32 = 0) -> List<u64> {
   List.filled_by(count, number => (spread(number, count) << 32) + u64(low))
+}
+
+// A growth with a seed on each side of (0, 0): left, right, above and below. Each has a kind of its
+// own, so these are the four chances of catching a walker there.
+pub fn surrounded(sticks_to: List<F64>) -> Growth {
+  Growth.new(Setup {
+    bounds: Bounds.square(5),
+    seeds: Side.all.map(side => Seed { cell: cell(side.dx, side.dy), kind: Int(side) }),
+    kinds: List.filled(4, Kind { sticks_to }),
+  })
 }

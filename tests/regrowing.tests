@@ -5,7 +5,7 @@ import frost {
   Bounds, Cell, Drift, Edges, Growth, Kind, Losses, OutOfRoom, Seed, Setup, Source, Tally,
 }
 import random
-import ./helpers { grown, outlined }
+import ./helpers { first_move, grown, origin, outlined, surrounded }
 
 // Two kinds with uneven chances, which grow densely enough to have many nooks.
 fn scene(long_jumps: Bool) -> Setup {
@@ -91,15 +91,8 @@ test "a growth with seams, a chamber, a crowd and a late seed ends as it used to
 // Whether a walker attaches, given its chances for the neighbors on its left, on its right, above
 // and below.
 fn attaches(sticks_to: List<F64>, roll: u64) -> Bool {
-  cells = [(-1, 0), (1, 0), (0, -1), (0, 1)].map(((x, y)) => Cell { x, y })
-  var growth = Growth.new(Setup {
-    bounds: Bounds.square(5),
-    seeds: List.filled_by(4, kind => Seed { cell: cells[kind], kind }),
-    kinds: List.filled(4, Kind { sticks_to }),
-  })
-
-  growth.release_at(Cell { x: 0, y: 0 })
-  growth.advance(roll)?.outcome is some(:attached(_))
+  var growth = surrounded(sticks_to)
+  first_move(edit growth, origin, roll) is :attached(_)
 }
 
 // On each of these rolls, multiplying the chances in another order can round to the other answer.
