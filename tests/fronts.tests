@@ -1,6 +1,6 @@
 // Where a front releases its walkers.
 
-import frost { Bounds, Cell, Growth, Kind, Losses, Seed, Setup, Side, Source, Stalled }
+import frost { Bounds, Cell, Growth, Kind, Losses, OutOfRoom, Seed, Setup, Side, Source, Stalled }
 import random
 import ./helpers { cell, seeds_at, small_sill, spread }
 
@@ -71,4 +71,16 @@ test "a front with a gap of 0 on a full row grows nothing, and stalls" {
   expect growth.time == 0
   expect "{Stalled { patience: 50 }}"
     == "nothing attached within a patience of 50 moves and releases"
+}
+
+test "a front stays beyond a planted seed, which can leave it no room" (roll: u64) {
+  var growth = Growth.new(small_sill(3))
+  expect growth.plant(cell(4, 10)) == 10
+  var released = copy growth
+  released.release(roll)
+  expect released.walkers.map(walker => walker.cell.y) == [7]
+
+  expect growth.plant(cell(4, 2)) == 11
+  expect growth.grow(1, () => panic("it needs no roll")) fails OutOfRoom {}
+  expect growth.time == 0 and growth.tally().released == 0
 }

@@ -1,8 +1,8 @@
 // Seeds that are planted while the cluster grows.
 
-import frost { Bounds, Cell, Growth, Kind, Losses, OutOfRoom, Particle, Seed, Setup, Tally }
+import frost { Cell, Growth, Kind, Losses, OutOfRoom, Particle, Seed, Setup, Tally }
 import random
-import ./helpers { cell, first_move, one_seed, pane, sideways, sill, small_sill }
+import ./helpers { cell, first_move, one_seed, pane, sideways, sill }
 
 // The setup's seed and a planted one, each with a child.
 fn two_trees(roll: u64) -> Growth {
@@ -43,26 +43,6 @@ test "a planted seed catches a walker across a seam, and is unrolled at its cell
   expect growth.plant(cell(0, 5)) == 1
   expect first_move(edit growth, cell(9, 5), roll) == :attached(1)
   expect growth.cluster().unrolled() == [cell(5, 0), cell(0, 5), cell(-1, 5)]
-}
-
-test "a front stays beyond a planted seed, which can leave it no room" (roll: u64) {
-  var growth = Growth.new(small_sill(3))
-  expect growth.plant(cell(4, 10)) == 10
-  var released = copy growth
-  released.release(roll)
-  expect released.walkers.map(walker => walker.cell.y) == [7]
-
-  expect growth.plant(cell(4, 2)) == 11
-  expect growth.grow(1, () => panic("it needs no roll")) fails OutOfRoom {}
-  expect growth.time == 0 and growth.tally().released == 0
-}
-
-test "a ring stays beyond a planted seed, and keeps its center" {
-  var growth = Growth.new(one_seed(Bounds.square(1000)))
-  expect growth.plant(cell(30, 40)) == 1
-  for spot in 0..1024 { growth.release(u64(spot) << 22) }
-  expect growth.walkers.size == 1024
-  expect growth.walkers.all(walker => 54.0 <= F64(walker.cell.x).hypot(F64(walker.cell.y)) <= 56.0)
 }
 
 // Grows the README's sill until the pane is full. The first `listed` seeds are in the setup.

@@ -5,7 +5,7 @@ import frost {
   Bounds, Cell, Drift, Edges, Growth, Kind, Losses, OutOfRoom, Seed, Setup, Source, Tally,
 }
 import random
-import ./helpers { first_move, grown, origin, outlined, surrounded }
+import ./helpers { first_move, grown, one_seed, origin, outlined, surrounded }
 
 // Two kinds with uneven chances, which grow densely enough to have many nooks.
 fn scene(long_jumps: Bool) -> Setup {
@@ -102,4 +102,11 @@ test "a roll on the very edge of attaching goes the way that it used to" {
   expect not attaches([0.2, 0.25, 0.375, 0.0], high + 0x6000_0000)
   expect not attaches([0.2, 0.3, 0.4, 0.6279761890902937], high + 0x2000_0002)
   expect attaches([0.3, 0.1, 0.4, 0.669312167464307], high + 0x2000_0003)
+}
+
+test "classic frost from random seed 1 keeps its dimension, its tally and its time" {
+  growth = grown(one_seed(Bounds.square(2000)), 3000)
+  expect growth.cluster().fractal_dimension()?.to_fixed(6) == "1.731388"
+  expect growth.tally().released == 3298 and growth.losses == Losses { escaped: 298 }
+  expect growth.time == 240_259
 }

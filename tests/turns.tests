@@ -1,6 +1,6 @@
 // Checks that no walker is left waiting, whatever else is released or lost in the meantime.
 
-import frost { Bounds, Cell, Growth, Kind, Setup, Source }
+import frost { Bounds, Cell, Drift, Growth, Kind, Setup, Source }
 import random
 import ./helpers { one_seed }
 
@@ -56,4 +56,15 @@ test "grow doesn't give up on a walker that could have finished its walk" (
       return
     }
   }
+}
+
+test "a walker gets its turns in a crowd whose other members escape on their first move" {
+  var growth = Growth.new(Setup {
+    ..one_seed(Bounds.square(10)),
+    sources: [Source { place: :points([Cell { x: 5, y: 10 }]) }],
+    kinds: [Kind { drift: Drift { y: 1.0 } }],
+  })
+
+  growth.release_at(Cell { x: 0, y: -4 })
+  expect growth.grow(1, () => 0, crowd: 2, patience: 1000) succeeds
 }
