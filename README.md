@@ -179,7 +179,7 @@ The rules for `grow` hold whatever numbers `roll` returns (see proved.stet). The
 - That those who catch a walker share it evenly. The counts are compared exactly with a plain model, for chances in quarters.
 - That long jumps keep the odds of single steps. One jump is compared with a plain step-by-step calculation to within 1e-9 up to a radius of 64, and by its averages beyond that. Whole walks of a lone walker are compared with a plain model by their last cell and their parent, with jumps and without, around seeds and around a cluster that has grown. With jumps, they're also compared among walls and seams.
 - That a seam can't be seen. Sliding a whole setup along a wrapped direction, with any planted seed, gives the same particles, slid, for the same random numbers. Frost that's rebuilt across a seam keeps its dimension.
-- Where that stops: tests/move_counts.tests shows a lifetime, a crowd and a patience each giving other results with jumps than without, and test/lopsided_crowd.stet shows a large crowd favoring one side.
+- Where that stops: tests/jumps_as_moves.tests shows a lifetime, a crowd and a patience each giving other results with jumps than without, and test/lopsided_crowd.stet shows a large crowd favoring one side.
 - That the chambers are found rightly. In drawn scenes, a release of each kind in each cell is compared with a plain flood fill, in the largest bounds too.
 - That sources that can't release don't slow the growth. Two scripts in test/ time it with and without them.
 - That a ring keeps its room while any release from it could land inside. That's compared with a search of all its angles, in drawn bounds up to the largest.

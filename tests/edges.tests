@@ -3,10 +3,10 @@
 import frost {
   Bounds, Cell, Drift, Edges, Growth, Kind, Outcome, Particle, Seed, Setup, Side, Source,
 }
-import ./helpers { both_ways, cell, first_move, grown, pane, seeds_at, sideways, walls }
+import ./helpers { both_ways, cell, finish, first_move, grown, pane, seeds_at, sideways, walls }
 
 // Every walker goes straight toward one side, for five moves.
-fn windy(edges: Edges, side: Side = :right) -> Setup {
+fn windy_pane(edges: Edges, side: Side = :right) -> Setup {
   Setup {
     bounds: pane,
     edges,
@@ -17,18 +17,17 @@ fn windy(edges: Edges, side: Side = :right) -> Setup {
 }
 
 fn walk(setup: Setup, start: Cell) -> List<Outcome> {
-  var growth = Growth.new(setup), outcomes = List<Outcome>()
+  var growth = Growth.new(setup)
   growth.release_at(start)
-  while growth.advance(0) is some(move) { outcomes.push(move.outcome) }
-  outcomes
+  finish(edit growth).map(move => move.outcome)
 }
 
 test "a walker escapes over an open edge" {
-  expect walk(windy(Edges {}), cell(8, 0)) == [:stepped(cell(9, 0)), :lost(:escaped)]
+  expect walk(windy_pane(Edges {}), cell(8, 0)) == [:stepped(cell(9, 0)), :lost(:escaped)]
 }
 
 test "a walker bumps against a wall until it expires" {
-  expect walk(windy(Edges { right: :wall }), cell(8, 0))
+  expect walk(windy_pane(Edges { right: :wall }), cell(8, 0))
     == [:stepped(cell(9, 0)), :bumped, :bumped, :bumped, :bumped, :lost(:expired)]
 }
 
@@ -47,7 +46,7 @@ test "in a corner, only the edge that a walker steps toward counts" {
     (cell(9, 9), Side.bottom, edges.bottom),
   ] {
     expected: Outcome = if edge == :wall { :bumped } else { :lost(:escaped) }
-    expect walk(windy(edges, side), start)[0] == expected
+    expect walk(windy_pane(edges, side), start)[0] == expected
   }
 }
 
@@ -70,24 +69,24 @@ test "by single steps, walls grow just what barriers around the bounds would" (s
 
 test "a walker steps across a seam, and carries on" {
   steps = [9, 0, 1, 2, 3].map(x => Outcome.stepped(cell(x, 0)))
-  expect walk(windy(sideways), cell(8, 0)) == steps + [:lost(:expired)]
+  expect walk(windy_pane(sideways), cell(8, 0)) == steps + [:lost(:expired)]
 }
 
 test "both directions may wrap, and a seam can be crossed either way" {
-  expect walk(windy(both_ways, :left), cell(0, 0))[0] == :stepped(cell(9, 0))
-  expect walk(windy(both_ways, :top), cell(0, 0))[0] == :stepped(cell(0, 9))
-  expect walk(windy(both_ways, :right), cell(9, 9))[0] == :stepped(cell(0, 9))
-  expect walk(windy(both_ways, :bottom), cell(9, 9))[0] == :stepped(cell(9, 0))
-  expect walk(windy(sideways, :top), cell(0, 0))[0] == :lost(:escaped)
+  expect walk(windy_pane(both_ways, :left), cell(0, 0))[0] == :stepped(cell(9, 0))
+  expect walk(windy_pane(both_ways, :top), cell(0, 0))[0] == :stepped(cell(0, 9))
+  expect walk(windy_pane(both_ways, :right), cell(9, 9))[0] == :stepped(cell(0, 9))
+  expect walk(windy_pane(both_ways, :bottom), cell(9, 9))[0] == :stepped(cell(9, 0))
+  expect walk(windy_pane(sideways, :top), cell(0, 0))[0] == :lost(:escaped)
 }
 
 test "a barrier across a seam stops a walker as a wall does" {
-  expect walk(Setup { ..windy(sideways), barriers: [cell(0, 0)] }, cell(8, 0))
-    == walk(windy(Edges { right: :wall }), cell(8, 0))
+  expect walk(Setup { ..windy_pane(sideways), barriers: [cell(0, 0)] }, cell(8, 0))
+    == walk(windy_pane(Edges { right: :wall }), cell(8, 0))
 }
 
 test "a release outside the bounds is blocked, even beyond a seam" {
-  var growth = Growth.new(Setup { ..windy(both_ways), sources: [Source { place: :ring(5) }] })
+  var growth = Growth.new(Setup { ..windy_pane(both_ways), sources: [Source { place: :ring(5) }] })
   growth.release_at(cell(10, 0))
   growth.release(0)  // This is the ring's rightmost cell, (10, 9).
   expect growth.losses == frost.Losses { blocked: 2 }

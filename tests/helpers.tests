@@ -1,6 +1,6 @@
 // The scenes and steps that several files of tests share.
 
-import frost { Bounds, Cell, Edges, Growth, Kind, Outcome, Seed, Setup, Side, Source }
+import frost { Bounds, Cell, Drift, Edges, Growth, Kind, Move, Outcome, Seed, Setup, Side, Source }
 import random
 import ../demo/scenes { Scene }
 
@@ -40,6 +40,25 @@ pub fn small_sill(gap: u32) -> Setup {
   }
 }
 
+// A growth with a seed on each side of (0, 0): left, right, above and below. Each has a kind of its
+// own, so these are the four chances of catching a walker there.
+pub fn surrounded(sticks_to: List<F64>) -> Growth {
+  Growth.new(Setup {
+    bounds: Bounds.square(5),
+    seeds: Side.all.map(side => Seed { cell: cell(side.dx, side.dy), kind: Int(side) }),
+    kinds: List.filled(4, Kind { sticks_to }),
+  })
+}
+
+// Walkers go straight to the right, where a seed is at (0, 0) and a barrier at (0, 1).
+pub fn windy(lifetime: Size = 100) -> Growth {
+  Growth.new(Setup {
+    ..one_seed(Bounds.square(3)),
+    barriers: [cell(0, 1)],
+    kinds: [Kind { drift: Drift { x: 1.0 }, lifetime }],
+  })
+}
+
 pub fn grown(setup: Setup, count: Size, crowd: Size = 1, random_seed: Int = 1) -> Growth {
   var growth = Growth.new(setup), rng = random.new(random_seed)
   growth.grow(count, () => rng.next(), crowd)
@@ -50,6 +69,13 @@ pub fn grown(setup: Setup, count: Size, crowd: Size = 1, random_seed: Int = 1) -
 pub fn first_move(edit growth: Growth, at: Cell, roll: u64, kind: Size = 0) -> Outcome {
   growth.release_at(at, kind)
   growth.advance(roll)?.outcome else panic("a walker was released")
+}
+
+// Moves the walkers until none is left, with rolls of 0.
+pub fn finish(edit growth: Growth) -> List<Move> {
+  var moves = List<Move>()
+  while growth.advance(0) is some(move) { moves.push(move) }
+  moves
 }
 
 // The cell of a walker's last move, and the particle that it stuck to unless it was lost.
@@ -75,14 +101,4 @@ pub fn spread(number: Int, count: Size) -> u64 { u64(((2 * number + 1) << 31) / 
 // walker's four sides in another order.
 pub fn spread_rolls(count: Size, low: u32 = 0) -> List<u64> {
   List.filled_by(count, number => (spread(number, count) << 32) + u64(low))
-}
-
-// A growth with a seed on each side of (0, 0): left, right, above and below. Each has a kind of its
-// own, so these are the four chances of catching a walker there.
-pub fn surrounded(sticks_to: List<F64>) -> Growth {
-  Growth.new(Setup {
-    bounds: Bounds.square(5),
-    seeds: Side.all.map(side => Seed { cell: cell(side.dx, side.dy), kind: Int(side) }),
-    kinds: List.filled(4, Kind { sticks_to }),
-  })
 }

@@ -1,8 +1,8 @@
 // Checks that no walker is left waiting, whatever else is released or lost in the meantime.
 
-import frost { Bounds, Cell, Drift, Growth, Kind, Setup, Source }
+import frost { Bounds, Cell, Drift, Growth, Kind, Losses, Setup, Source }
 import random
-import ./helpers { one_seed }
+import ./helpers { cell, finish, one_seed, windy }
 
 // A few cells of these bounds are solid or beside the seed, and a few releases are outside them.
 type Coordinate = Int where -4 <= it <= 4
@@ -67,4 +67,21 @@ test "a walker gets its turns in a crowd whose other members escape on their fir
 
   growth.release_at(Cell { x: 0, y: -4 })
   expect growth.grow(1, () => 0, crowd: 2, patience: 1000) succeeds
+}
+
+test "every walker gets one turn in each round, even as others leave" {
+  var growth = windy()
+  for x in [3, 1, 2] { growth.release_at(cell(x, 3)) }
+  expect finish(edit growth).map(move => move.walker) == [0, 2, 1, 2, 1, 1]
+  expect growth.losses == Losses { escaped: 3 }
+}
+
+test "a walker goes on moving while there's a release before every move" {
+  var growth = windy()
+  for _ in 0..50 {
+    growth.release_at(cell(-3, 0))
+    _ = growth.advance(0)
+  }
+
+  expect growth.cluster().at(cell(-1, 0)) == 1
 }
