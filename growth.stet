@@ -112,8 +112,8 @@ pub fn Growth.new(setup: Setup) -> Growth fails SetupError uses nothing {
   }
 
   setup.check()
-  highest = world.highest_level(setup)
   start = World.new(setup)
+  highest = start.highest_level
   Growth {
     seed_count: start.cluster.particles.size,
     world: start,
@@ -125,3 +125,10 @@ pub fn Growth.new(setup: Setup) -> Growth fails SetupError uses nothing {
 
 // The cluster as it stands.
 pub fn Growth.cluster(self) -> read Cluster { @world.cluster }
+
+// Adds a particle to the cluster, whether it's planted or attaches, and keeps the sources beyond
+// it.
+inline fn add_particle(edit world: World, edit sources: Sources, particle: Particle) {
+  world.add(particle)
+  sources.add_particle(particle.cell)
+}

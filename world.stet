@@ -30,6 +30,7 @@ internal type World {
   pub readonly barriers: Set<Cell>,
   pub readonly cluster: Cluster,
   pub readonly chambers: Chambers,
+  pub readonly highest_level: Level,  // That of the longest jump that the chart can vouch for.
   chart: Chart,
   kinds_in: Map<Size, List<Size>> = Map(),  // The kinds of particle in each closed chamber.
 }
@@ -60,7 +61,7 @@ internal type World {
   }
 
 // The level of the longest jump that the setup has any use for.
-internal fn highest_level(setup: Setup) -> Level {
+fn highest_useful_level(setup: Setup) -> Level {
   Bounds { left, top, right, bottom } = setup.bounds
   if not setup.long_jumps { return 0 }
   fitting = min(right - left, bottom - top) / 2
@@ -80,7 +81,8 @@ internal fn World.new(setup: Setup) -> World {
   claim result.cluster.particles == listed_particles(setup.seeds)
 
   whole = Area.new(setup.bounds, setup.edges)
-  var map = Chart.new(whole, setup.seeds[0].cell, highest_level(setup))
+  highest_level = highest_useful_level(setup)
+  var map = Chart.new(whole, setup.seeds[0].cell, highest_level)
   for at, cell in setup.barriers {
     invariant map.area == whole and every barrier in setup.barriers[..at] { map.is_solid(barrier) }
 
@@ -92,6 +94,7 @@ internal fn World.new(setup: Setup) -> World {
     barriers: Set.of(setup.barriers),
     cluster: Cluster.new(whole),
     chambers: Chambers.new(whole, setup.barriers),
+    highest_level,
     chart: map,
   }
 

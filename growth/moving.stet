@@ -119,8 +119,7 @@ pub fn Growth.advance(edit self, roll: u64) -> Move? uses nothing {
     }
     :bumped => @walkers[@turn].moves += 1
     :attached(parent) => {
-      @world.add(Particle { cell, kind, parent, arrived: @time })
-      @sources.add_particle(cell)
+      add_particle(edit @world, edit @sources, Particle { cell, kind, parent, arrived: @time })
       _ = @walkers.swap_remove(@turn)
     }
     :lost(loss) => {

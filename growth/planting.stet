@@ -49,8 +49,7 @@ pub fn Growth.plant(edit self, cell: Cell, kind: Size = 0) -> Size fails PlantEr
   if @world.cluster.at(cell) is not none { fail :occupied(cell) }
 
   id = @world.cluster.particles.size
-  @world.add(Particle { cell, kind, parent: none, arrived: @time })
-  @sources.add_particle(cell)
+  add_particle(edit @world, edit @sources, Particle { cell, kind, parent: none, arrived: @time })
   @seed_count += 1
   id
 }

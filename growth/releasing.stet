@@ -10,12 +10,7 @@ pub fn Growth.release(edit self, roll: u64) uses nothing {
   claim @has_released(old self, picked.0, picked.1, (old @world).is_free(picked.0) and not is_trap)
 
   (cell, kind) = @sources.pick(roll)
-  if @world.would_trap(cell, @kinds[kind]) {
-    @losses.count(:blocked)
-    @released += 1
-  } else {
-    @release_at(cell, kind)
-  }
+  @start_or_block(cell, kind, not @world.would_trap(cell, @kinds[kind]) and @world.is_free(cell))
 }
 
 // Starts a walker in this cell. If the cell isn't free, the particle is lost at once.
@@ -23,12 +18,14 @@ pub fn Growth.release_at(edit self, cell: Cell, kind: Size = 0) uses nothing {
   require kind < @kinds.size
   claim @has_released(old self, cell, kind, (old @world).is_free(cell))
 
-  if @world.is_free(cell) {
-    @walkers.push(Walker { id: @released, cell, kind })
-  } else {
-    @losses.count(:blocked)
-  }
+  @start_or_block(cell, kind, @world.is_free(cell))
+}
 
+fn Growth.start_or_block(edit self, cell: Cell, kind: Size, starts: Bool) {
+  proved require kind < @kinds.size and if starts { @world.is_free(cell) }
+  claim @has_released(old self, cell, kind, starts)
+
+  if starts { @walkers.push(Walker { id: @released, cell, kind }) } else { @losses.count(:blocked) }
   @released += 1
 }
 
