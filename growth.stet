@@ -76,7 +76,7 @@ pub spec fn Growth.continues(self, earlier: Growth) -> Bool {
     and @world.cluster.particles[..before.size] == before
     and @world.area == earlier.world.area
     and identical(@world.barriers, earlier.world.barriers)
-    and @world.chambers == earlier.world.chambers
+    and @world.chambers.patches == earlier.world.chambers.patches
     and @sources.list == earlier.sources.list
     and identical(@kinds, earlier.kinds)
     and identical(@motions, earlier.motions)

@@ -32,7 +32,6 @@ internal type World {
   pub readonly chambers: Chambers,
   pub readonly highest_level: Level,  // That of the longest jump that the chart can vouch for.
   chart: Chart,
-  kinds_in: Map<Size, List<Size>> = Map(),  // The kinds of particle in each closed chamber.
 }
   claim @cluster.area == @area and @chart.area == @area
 
@@ -45,20 +44,7 @@ internal type World {
   claim every particle in @cluster.particles { @chart.is_solid(particle.cell) }
   claim every barrier in @barriers { @area.bounds.has(barrier) and @chart.is_solid(barrier) }
 
-  // A closed chamber's list has the kinds of its particles, and no others.
-  claim every particle in @cluster.particles {
-    if @chambers.closed_at(particle.cell) is some(chamber) {
-      @kinds_in.get(chamber) is some(kinds) and kinds.has(particle.kind)
-    }
-  }
-
-  claim every chamber, kinds in @kinds_in {
-    every kind in kinds {
-      any particle in @cluster.particles {
-        particle.kind == kind and @chambers.closed_at(particle.cell) == chamber
-      }
-    }
-  }
+  claim @chambers.knows_kinds_of(@cluster.particles)
 
 // The level of the longest jump that the setup has any use for.
 fn highest_useful_level(setup: Setup) -> Level {
@@ -145,27 +131,12 @@ internal fn World.is_free(self, cell: Cell) -> Bool {
 internal fn World.add(edit self, particle: Particle) {
   proved require @is_open(particle.cell) and @cluster.can_add(particle)
   claim @cluster.particles == old @cluster.particles + [particle]
-  claim @area == old @area and identical(@barriers, old @barriers) and @chambers == old @chambers
+  claim @area == old @area and identical(@barriers, old @barriers)
+  claim @chambers.patches == old @chambers.patches
 
   @cluster.add(particle)
   @chart.fill(particle.cell)
-  if @chambers.closed_at(particle.cell) is some(chamber) {
-    @kinds_in.get_or_insert(chamber, []).push_unique(particle.kind)
-  }
-}
-
-// Whether the cell's chamber has no open edge, and nothing that a walker of this kind can stick to.
-internal fn World.would_trap(self, cell: Cell, kind: Kind) -> Bool {
-  claim result
-    == (@chambers.closed_at(cell) is some(chamber) and not any particle in @cluster.particles {
-      @chambers.closed_at(particle.cell) == chamber
-        and kind.sticks_to.get(particle.kind) is some(chance)
-        and chance > 0.0
-    })
-
-  chamber = @chambers.closed_at(cell) else return false
-  present = @kinds_in.get(chamber) else return true
-  not present.any(other => kind.sticks_to[other] > 0.0)
+  @chambers.add_particle(particle)
 }
 
 // Whether the square around the cell crosses no open edge, and holds no particle and no barrier on

@@ -6,11 +6,13 @@ part of growth
 // if its cell isn't free, or is in a chamber with no open edge and nothing that it can stick to.
 pub fn Growth.release(edit self, roll: u64) uses nothing {
   spec picked = (old @sources).pick(roll)
-  spec is_trap = (old @world).would_trap(picked.0, (old @kinds)[picked.1])
-  claim @has_released(old self, picked.0, picked.1, (old @world).is_free(picked.0) and not is_trap)
+  spec before = old @world
+  spec is_trap = before.chambers.is_trap(picked.0, (old @kinds)[picked.1], before.cluster.particles)
+  claim @has_released(old self, picked.0, picked.1, before.is_free(picked.0) and not is_trap)
 
   (cell, kind) = @sources.pick(roll)
-  @start_or_block(cell, kind, not @world.would_trap(cell, @kinds[kind]) and @world.is_free(cell))
+  starts = not @world.chambers.would_trap(cell, @kinds[kind]) and @world.is_free(cell)
+  @start_or_block(cell, kind, starts)
 }
 
 // Starts a walker in this cell. If the cell isn't free, the particle is lost at once.
