@@ -48,7 +48,7 @@ spec fn Axis.gap(self, a: Int, b: Int) -> Int {
 }
 
 // How far a jump from this coordinate may reach before an edge stops it.
-fn Axis.room(self, at: Int, drift: F64) -> Int {
+fn Axis.longest_jump(self, at: Int, drift: F64) -> Int {
   below = if stops_jumps(@low_edge, drift) { at - @low } else { Int.max_value() }
   above = if stops_jumps(@high_edge, drift) { @high - at } else { Int.max_value() }
   min(below, above)
@@ -146,11 +146,11 @@ pub spec fn Area.encloses(self, cell: Cell, radius: Int) -> Bool {
 }
 
 // The radius of the longest jump from the cell that the edges allow a walker with this drift.
-internal fn Area.room(self, cell: Cell, drift_x: F64, drift_y: F64) -> Int {
+internal fn Area.longest_jump(self, cell: Cell, drift_x: F64, drift_y: F64) -> Int {
   claim @encloses(cell, result)
 
   if @is_plain { return @bounds.margin(cell) }
-  min(@x_axis().room(cell.x, drift_x), @y_axis().room(cell.y, drift_y))
+  min(@x_axis().longest_jump(cell.x, drift_x), @y_axis().longest_jump(cell.y, drift_y))
 }
 
 // Where a jump ends, if it would have landed on this cell with no seams and no walls.

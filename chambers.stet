@@ -44,8 +44,8 @@ internal fn Chambers.new(area: Area, barriers: [Cell]) -> Chambers {
   }
 
   for edit patch in patches { patch.chamber = joined.find(patch.chamber) }
-  open = joined.find(outside)
-  Chambers { patches: patches.filter(patch => patch.chamber != open) }
+  way_out = joined.find(outside)
+  Chambers { patches: patches.filter(patch => patch.chamber != way_out) }
 }
 
 // The number of the cell's chamber. It's none if that has a cell on an open edge, or if this one is

@@ -1,6 +1,6 @@
 import ./area { Edge, Edges }
 
-fn walled(sides: Edge, ends: Edge) -> Edges {
+fn paired(sides: Edge, ends: Edge) -> Edges {
   Edges { left: sides, top: ends, right: sides, bottom: ends }
 }
 
@@ -10,7 +10,8 @@ fn is_picture(text: Str) -> Bool {
   3 <= rows.size <= 7 and rows.all(row => 3 <= row.size <= 7 and row.size == rows[0].size)
 }
 
-// Redraws a picture with # for barriers. Each closed chamber gets a letter, and open ones get dots.
+// Redraws a picture with # for barriers. Each closed chamber gets a letter, and the others get
+// dots.
 fn lettered(picture: Str, edges: Edges) -> Text {
   require is_picture(picture)
 
@@ -36,18 +37,18 @@ fn lettered(picture: Str, edges: Edges) -> Text {
 
 test lettered {
   ".../.../...", Edges {}                                         => ".../.../..."
-  ".../.../...", walled(:wall, :wrapped)                          => "aaa/aaa/aaa"
+  ".../.../...", paired(:wall, :wrapped)                          => "aaa/aaa/aaa"
   ".#./#.#/.#.", Edges {}                                         => ".#./#a#/.#."
-  ".#./#.#/.#.", walled(:wall, :wall)                             => "a#b/#c#/d#e"
-  ".#./#.#/.#.", walled(:wrapped, :wall)                          => "a#a/#b#/c#c"
-  ".#./#.#/.#.", walled(:wall, :wrapped)                          => "a#b/#c#/a#b"
-  ".../###/.../...", Edges { ..walled(:wall, :wall), top: :open } => ".../###/aaa/aaa"
-  ".#.#./.#.#./...#.", walled(:wall, :wall)                       => "a#a#b/a#a#b/aaa#b"
-  "..###/#..##/##..#/#.#..", walled(:wall, :wall)                 => "aa###/#aa##/##aa#/#b#aa"
+  ".#./#.#/.#.", paired(:wall, :wall)                             => "a#b/#c#/d#e"
+  ".#./#.#/.#.", paired(:wrapped, :wall)                          => "a#a/#b#/c#c"
+  ".#./#.#/.#.", paired(:wall, :wrapped)                          => "a#b/#c#/a#b"
+  ".../###/.../...", Edges { ..paired(:wall, :wall), top: :open } => ".../###/aaa/aaa"
+  ".#.#./.#.#./...#.", paired(:wall, :wall)                       => "a#a#b/a#a#b/aaa#b"
+  "..###/#..##/##..#/#.#..", paired(:wall, :wall)                 => "aa###/#aa##/##aa#/#b#aa"
 }
 
 test "a cell outside the bounds is in no chamber, even beyond a seam" {
-  chambers = Chambers.new(Area.new(Bounds.square(1), walled(:wrapped, :wrapped)), [])
+  chambers = Chambers.new(Area.new(Bounds.square(1), paired(:wrapped, :wrapped)), [])
   far = each(2, -2, Int.max_value(), Int.min_value())
   expect chambers.closed_at(each(Cell { x: far, y: 0 }, Cell { x: 0, y: far })) is none
 }

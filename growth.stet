@@ -38,7 +38,9 @@ pub type Growth {
   claim every particle in @world.cluster.particles { particle.arrived <= @time }
   claim @time >= 0
   claim @turn <= @round_end <= @walkers.size
-  claim every walker in @walkers { @world.is_open(walker.cell) and walker.kind < @kinds.size }
+  claim every walker in @walkers {
+    @world.is_passable(walker.cell) and walker.kind < @kinds.size
+  }
   claim every particle in @world.cluster.particles { particle.kind < @kinds.size }
   claim every kind in @kinds { kind.is_valid(@kinds.size) }
   claim @motions.size == @kinds.size

@@ -40,7 +40,7 @@ internal type World {
     @area.bounds.has(particle.cell) and not @barriers.has(particle.cell)
   }
 
-  // The map of empty space misses nothing.
+  // The chart of empty space misses nothing.
   claim every particle in @cluster.particles { @chart.is_solid(particle.cell) }
   claim every barrier in @barriers { @area.bounds.has(barrier) and @chart.is_solid(barrier) }
 
@@ -66,26 +66,30 @@ internal fn World.new(setup: Setup) -> World {
   claim every cell: Cell { result.barriers.has(cell) == setup.barriers.has(cell) }
   claim result.cluster.particles == listed_particles(setup.seeds)
 
-  whole = Area.new(setup.bounds, setup.edges)
+  area = Area.new(setup.bounds, setup.edges)
   highest_level = highest_useful_level(setup)
-  var map = Chart.new(whole, setup.seeds[0].cell, highest_level)
+  var chart = Chart.new(area, setup.seeds[0].cell, highest_level)
   for at, cell in setup.barriers {
-    invariant map.area == whole and every barrier in setup.barriers[..at] { map.is_solid(barrier) }
+    invariant chart.area == area
+      and every barrier in setup.barriers[..at] { chart.is_solid(barrier) }
 
-    map.fill(cell)
+    chart.fill(cell)
   }
 
   var world = World {
-    area: whole,
+    area,
     barriers: Set.of(setup.barriers),
-    cluster: Cluster.new(whole),
-    chambers: Chambers.new(whole, setup.barriers),
+    cluster: Cluster.new(area),
+    chambers: Chambers.new(area, setup.barriers),
     highest_level,
-    chart: map,
+    chart,
   }
 
   for seed in setup.seeds {
-    if not world.is_open(seed.cell) { panic("a checked setup has no seed on a closed cell") }
+    if not world.is_passable(seed.cell) {
+      panic("a checked setup has each seed on a passable cell")
+    }
+
     if world.cluster.at(seed.cell) is none {
       world.add(Particle { cell: seed.cell, kind: seed.kind, parent: none, arrived: 0 })
     }
@@ -113,8 +117,8 @@ pub spec fn listed_particles(seeds: [Seed]) -> [Particle] {
   earlier + [Particle { cell: last.cell, kind: last.kind, parent: none, arrived: 0 }]
 }
 
-// Whether a particle could ever be in this cell.
-internal fn World.is_open(self, cell: Cell) -> Bool {
+// Whether a walker could enter this cell, if the cluster weren't there.
+internal fn World.is_passable(self, cell: Cell) -> Bool {
   @area.bounds.has(cell) and not @barriers.has(cell)
 }
 
@@ -125,11 +129,11 @@ internal fn World.is_free(self, cell: Cell) -> Bool {
       and not @barriers.has(cell)
       and every particle in @cluster.particles { particle.cell != cell })
 
-  @is_open(cell) and @cluster.at(cell) is none
+  @is_passable(cell) and @cluster.at(cell) is none
 }
 
 internal fn World.add(edit self, particle: Particle) {
-  proved require @is_open(particle.cell) and @cluster.can_add(particle)
+  proved require @is_passable(particle.cell) and @cluster.can_add(particle)
   claim @cluster.particles == old @cluster.particles + [particle]
   claim @area == old @area and identical(@barriers, old @barriers)
   claim @chambers.patches == old @chambers.patches
@@ -171,8 +175,8 @@ internal spec fn World.is_beside_solid(self, cell: Cell) -> Bool {
 }
 
 // Decides the next move of a walker in this cell. The roll's low half decides whether it sticks.
-// Its high half picks the parent if it does, and otherwise steers it. `level` remembers how much
-// room the walker had last time, which only speeds up the search.
+// Its high half picks the parent if it does, and otherwise steers it. `level` remembers the
+// walker's clearance from last time, which only speeds up the search.
 internal inline fn World.next_move(
   self,
   cell: Cell,
@@ -181,7 +185,7 @@ internal inline fn World.next_move(
   motion: Motion,
   roll: u64,
 ) -> Outcome {
-  proved require @is_open(cell)
+  proved require @is_passable(cell)
   proved require every chance in kind.sticks_to { 0.0 <= chance <= 1.0 }
   spec heading = motion.step(u32(roll >> 32))
   claim match result {
@@ -203,15 +207,15 @@ internal inline fn World.next_move(
   claim if @is_sure_to_catch(cell, kind) { result is :attached(_) | :lost(:buried) }
 
   steering = u32(roll >> 32)
-  room = @area.room(cell, kind.drift.x, kind.drift.y)
-  limit = min(motion.highest_level(), space.level_within(room))
+  longest = @area.longest_jump(cell, kind.drift.x, kind.drift.y)
+  limit = min(motion.highest_level(), space.level_within(longest))
   clearance = @chart.clearance(cell, limit, level)
   level = clearance else 0
   if level > 0 {
     return :jumped(@area.fold(motion.jump(cell, level, steering)))
   }
 
-  // The map saves looking at the cells themselves, unless something solid is right here.
+  // The chart saves looking at the cells themselves, unless something solid is right here.
   is_crowded = clearance is none
   if is_crowded {
     if @cluster.at(cell) is not none { return :lost(:buried) }

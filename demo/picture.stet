@@ -29,13 +29,13 @@ pub fn svg(cluster: Cluster, barriers: [Cell], hue: Int) -> Text {
     shapes.push("<path d='{path}' stroke='{color}' stroke-width='{width}'/>")
   }
 
-  walls = barriers.map(cell => "M{cell.x} {cell.y}h0").join("")
+  barrier_dots = barriers.map(cell => "M{cell.x} {cell.y}h0").join("")
   (left, width) = extent(positions.map(position => position.x))
   (top, height) = extent(positions.map(position => position.y))
   picture: Html = """
     <svg xmlns="http://www.w3.org/2000/svg" viewBox="{left} {top} {width} {height}" stroke-linecap="round">
     <rect x="{left}" y="{top}" width="{width}" height="{height}" fill="#0a0f1e"/>
-    <path d="{walls}" stroke="#778" stroke-width="2"/>
+    <path d="{barrier_dots}" stroke="#778" stroke-width="2"/>
     {shapes}
     </svg>
     """
