@@ -121,7 +121,7 @@ The bounds can reach 2^30 cells from (0, 0). A `crowd` of 0 panics, and so does 
 - A front with a gap of 0 on a full row grows nothing, since every release is blocked.
 - A walker uses its whole lifetime if the cluster shuts it in or covers all that it could stick to, if its drift pins it against something, or if you release it by hand where it's trapped. Such walkers can fill a crowd until `grow` stalls. Shorten the `lifetime`, and keep the `patience`, which the crowd shares, well above `crowd` times `lifetime`.
 
-**Some scenes are slow.** A million particles of classic frost take about 11 seconds on one core, and 130 MB.
+**Some scenes are slow.** A million particles of classic frost take about 130 MB, and from 11 to 30 seconds on one core, depending on the machine.
 - Walkers move slowly beside anything that they don't stick to, so low chances and long barriers cost more. On a bed 999 cells wide, 30,000 particles take 4.4 million moves between walls or seams, and 361 million between barriers.
 - Two kinds on one sill are slow for the same reason. With half of the sill for each, and each sticking only to its own, the pane above takes about 45 seconds to fill, and not a fraction of one.
 - Drift shortens the jumps, so keep the bounds fairly close, or the walkers that miss will use up the patience.
